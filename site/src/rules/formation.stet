@@ -1,0 +1,77 @@
+// Where the whole choir hangs, and how a cue moves it.
+import ./cast { Singer, Tie }
+import ./cue { Cue }
+import ./stave { Column, Pitch, Spot, earshot, last_column, top_pitch }
+
+// Each job moves its singer this far.
+pub const stride = 3
+
+pub type Draught = leftward | rightward
+
+pub type Formation { spots: List<Spot> }
+  claim @spots.size == 12
+  // Nobody ever hides anybody else, since each singer has a column to themselves.
+  claim every i in 0..12 {
+    every j in 0..12 { i == j or @spots[i].column != @spots[j].column }
+  }
+
+pub fn Formation.new() -> Formation {
+  Formation {
+    spots: Singer.all.map(singer => Spot { column: Int(singer), pitch: singer.first_pitch }),
+  }
+}
+
+pub fn Formation.spot(self, singer: Singer) -> Spot { @spots[Int(singer)] }
+
+pub fn Formation.can_talk(self, a: Singer, b: Singer) -> Bool {
+  // Two singers can talk exactly when each is drawn inside the other's circle of earshot.
+  spec across = @spot(a).x() - @spot(b).x()
+  spec down = @spot(a).y() - @spot(b).y()
+  claim result == (a != b and across * across + down * down <= earshot * earshot)
+
+  a != b and @spot(a).is_near(@spot(b))
+}
+
+// Those whom the slate joins to this singer with a dotted line.
+pub fn Formation.neighbours(self, singer: Singer) -> List<Singer> {
+  claim every other: Singer { result.has(other) == @can_talk(singer, other) }
+
+  Singer.all.filter(other => @can_talk(singer, other))
+}
+
+pub fn Formation.moved(self, cue: Cue, ties: [Tie], draught: Draught) -> Formation {
+  Formation {
+    spots: Singer.all.map(singer => Spot {
+      column: @column_after(singer, cue.let_go, draught),
+      pitch: @pitch_after(singer, cue, ties),
+    }),
+  }
+}
+
+fn Formation.pitch_after(self, singer: Singer, cue: Cue, ties: [Tie]) -> Pitch {
+  rise = pull(singer, cue.solo, ties) - pull(singer, cue.fruitcake, ties)
+  (@spot(singer).pitch + rise).clamp(0, top_pitch)
+}
+
+// A job moves its holder a whole stride, and tugs each of the holder's friends one step.
+fn pull(singer: Singer, holder: Singer?, ties: [Tie]) -> Int {
+  mover = holder else return 0
+  if mover == singer { return stride }
+  if ties.any(tie => tie.joins(singer, mover)) { 1 } else { 0 }
+}
+
+// Whoever is let go drifts downwind, and those they pass shuffle up to fill the gap.
+fn Formation.column_after(self, singer: Singer, let_go: Singer?, draught: Draught) -> Column {
+  column = @spot(singer).column
+  drifter = let_go else return column
+  from = @spot(drifter).column
+  to = match draught {
+    :leftward => max(from - stride, 0)
+    :rightward => min(from + stride, last_column)
+  }
+
+  if column == from { return to }
+  if from < column <= to { return column - 1 }
+  if to <= column < from { return column + 1 }
+  column
+}
