@@ -1,0 +1,164 @@
+// One performance of the carol: how the choir hung in each verse, what was whispered, and who made
+// it up. The claims on Evening are the game's rules, so they hold however it was reached.
+import ./cast { Singer, Tie, old_friends }
+import ./cue { Cue }
+import ./formation { Draught, Formation }
+import ./gossip { Whisper, can_hear, knows, spread }
+import ./news { News }
+import ./rifts { Rift }
+
+pub const verse_count = 5
+
+pub data Mending { verse: Int, rift: Rift }
+
+pub type Evening {
+  pub readonly formations: List<Formation>,
+  pub readonly whispers: List<Whisper>,
+  pub readonly mendings: List<Mending>,
+}
+  claim @formations.size <= verse_count
+  // Whoever whispered was in earshot, and had the news before that verse began.
+  claim every it in @whispers {
+    were_near(@formations, it.verse, it.teller, it.listener)
+      and had_heard(@whispers, it.verse - 1, it.teller, it.news)
+  }
+  // Whoever made it up was in earshot, and had heard the news that moved them to.
+  claim every it in @mendings {
+    were_near(@formations, it.verse, it.rift.hearer, it.rift.other) and was_informed(@whispers, it)
+  }
+  // Noor never accepts both proposals.
+  claim not has_both_proposals(@mendings)
+
+spec fn were_near(formations: [Formation], verse: Int, a: Singer, b: Singer) -> Bool {
+  0 <= verse < formations.size and formations[verse].can_talk(a, b)
+}
+
+// Whether the singer had the news by the end of this verse.
+spec fn had_heard(whispers: [Whisper], verse: Int, singer: Singer, news: News) -> Bool {
+  singer == news.source or any it in whispers {
+    it.listener == singer and it.news == news and it.verse <= verse
+  }
+}
+
+spec fn was_informed(whispers: [Whisper], mending: Mending) -> Bool {
+  (verse, rift) = (mending.verse, mending.rift)
+  had_heard(whispers, verse, rift.hearer, rift.news)
+    and (rift.need != :both or had_heard(whispers, verse, rift.other, rift.news))
+}
+
+pub proof fn no_evening_mends_everything(evening: Evening) {
+  claim any rift: Rift { not evening.is_mended(rift) }
+
+  prove not evening.is_mended(:wedding) or not evening.is_mended(:voyage)
+}
+
+pub fn Evening.new() -> Evening { Evening { formations: [], whispers: [], mendings: [] } }
+
+pub fn perform(cues: [Cue]) -> Evening {
+  require cues.size <= verse_count
+
+  var evening = Evening()
+  for cue in cues { evening.sing(cue) }
+  evening
+}
+
+// The hall's two doors are opened in turn.
+pub fn draught_in(verse: Int) -> Draught {
+  if verse % 2 == 0 { :rightward } else { :leftward }
+}
+
+pub fn Evening.verses_sung(self) -> Int { @formations.size }
+
+pub fn Evening.is_over(self) -> Bool { @verses_sung() == verse_count }
+
+pub fn Evening.formation(self) -> Formation { @formations.last() else Formation() }
+
+pub fn Evening.knows(self, singer: Singer, news: News) -> Bool { knows(@whispers, singer, news) }
+
+pub fn Evening.is_mended(self, rift: Rift) -> Bool { is_among(@mendings, rift) }
+
+// Whether the source of the rift's news is ready to tell it.
+pub fn Evening.is_open(self, rift: Rift) -> Bool {
+  first = rift.follows else return true
+  @is_mended(first)
+}
+
+pub fn Evening.topics(self) -> List<News> {
+  Rift.all.filter(rift => @is_open(rift)).map(rift => rift.news)
+}
+
+pub fn Evening.ties(self) -> List<Tie> { old_friends + @mendings.map(it => it.rift.tie()) }
+
+// Where this cue would leave the choir. It's what the slate shows while the conductor decides.
+pub fn Evening.preview(self, cue: Cue) -> Formation {
+  @formation().moved(cue, @ties(), draught_in(@verses_sung()))
+}
+
+// In each verse the choir moves, then whispers, and then makes it up.
+pub fn Evening.sing(edit self, cue: Cue) {
+  require not @is_over()
+
+  // The verse is sung where the slate showed it.
+  spec shown = (old self).preview(cue)
+  claim @formations == old @formations + [shown]
+
+  // Everyone in earshot of news that they may be told hears it.
+  claim every news in (old self).topics() {
+    every listener: Singer {
+      if can_hear(listener, news, shown, old @whispers) { @knows(listener, news) }
+    }
+  }
+
+  // A pair who are in earshot and have their news make it up, unless Noor is spoken for.
+  claim every rift: Rift {
+    if is_ripe(rift, shown, @whispers) { is_settled(@mendings, rift) }
+  }
+
+  verse = @verses_sung()
+  formation = @preview(cue)
+  @whispers += spread(verse, formation, @topics(), @whispers)
+  prove every it in @mendings { was_informed(@whispers, it) }
+  reconcile(edit @mendings, verse, formation, @whispers)
+  @formations.push(formation)
+}
+
+// If both proposals reach Noor at once, the postman's is delivered first, as it's listed first.
+fn reconcile(edit mendings: List<Mending>, verse: Int, formation: Formation, whispers: [Whisper]) {
+  proved require every it in whispers { it.verse <= verse }
+  proved require not has_both_proposals(mendings)
+  claim not has_both_proposals(mendings)
+  claim every it in mendings {
+    (old mendings).has(it)
+      or (it.verse == verse
+        and formation.can_talk(it.rift.hearer, it.rift.other)
+        and was_informed(whispers, it))
+  }
+
+  claim every rift: Rift {
+    if is_ripe(rift, formation, whispers) { is_settled(mendings, rift) }
+  }
+
+  for at, rift in Rift.all {
+    invariant every it in Rift.all[..at] {
+      if is_ripe(it, formation, whispers) { is_settled(mendings, it) }
+    }
+
+    if is_ripe(rift, formation, whispers) and not is_settled(mendings, rift) {
+      mendings.push(Mending { verse, rift })
+    }
+  }
+}
+
+spec fn has_both_proposals(mendings: [Mending]) -> Bool {
+  is_among(mendings, :wedding) and is_among(mendings, :voyage)
+}
+
+fn is_ripe(rift: Rift, formation: Formation, whispers: [Whisper]) -> Bool {
+  formation.can_talk(rift.hearer, rift.other) and rift.is_informed(whispers)
+}
+
+fn is_settled(mendings: [Mending], rift: Rift) -> Bool {
+  mendings.any(it => it.rift == rift or it.rift == rift.rival())
+}
+
+fn is_among(mendings: [Mending], rift: Rift) -> Bool { mendings.any(it => it.rift == rift) }
