@@ -15,10 +15,17 @@
   --chalk: #f3efe2;
   --dust: #bcc4ba;
   --gold: #f7d070;
-  --rose: #ff9fb2;
+  --rose: #ff8f8f;
+
+  --glide: 0.7s cubic-bezier(0.3, 0.9, 0.4, 1);
 }
 
 body {
   background: radial-gradient(90rem 40rem at 35% 0, #41293a, transparent) no-repeat var(--night);
   color: var(--chalk);
 }
+
+.voice-soprano { color: #f5b5e6; }
+.voice-alto { color: #a9e5a4; }
+.voice-tenor { color: #ffc590; }
+.voice-bass { color: #9bd1ff; }

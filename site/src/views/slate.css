@@ -1,0 +1,33 @@
+.slate {
+  overflow-x: auto;
+  border: 10px solid var(--wood);
+  border-radius: 12px 12px 0 0;
+  background:
+    radial-gradient(40% 22% at 28% 62%, #ffffff0d, transparent),
+    radial-gradient(30% 34% at 78% 34%, #ffffff0a, transparent),
+    url(/dust.svg),
+    var(--slate);
+  box-shadow: inset 0 0 3rem #0009;
+}
+
+svg {
+  display: block;
+  width: 100%;
+  max-width: none;
+  min-width: 40rem;
+  user-select: none;
+}
+
+.tie,
+.whisper-line {
+  stroke-linecap: round;
+  transition: d var(--glide);
+  animation: chalk-in 0.9s;
+}
+
+.tie { fill: var(--rose); stroke: var(--rose); stroke-width: 1; opacity: 0.8; }
+.whisper-line { stroke: var(--chalk); stroke-width: 5; stroke-dasharray: 0.1 11; }
+
+@keyframes chalk-in {
+  0%, 40% { opacity: 0; }
+}
