@@ -29,3 +29,7 @@ body {
 .voice-alto { color: #a9e5a4; }
 .voice-tenor { color: #ffc590; }
 .voice-bass { color: #9bd1ff; }
+
+@media (prefers-reduced-motion: reduce) {
+  * { animation: none !important; transition: none !important; }
+}

@@ -1,5 +1,4 @@
 .slate {
-  overflow-x: auto;
   border: 10px solid var(--wood);
   border-radius: 12px 12px 0 0;
   background:
@@ -10,12 +9,40 @@
   box-shadow: inset 0 0 3rem #0009;
 }
 
-svg {
+.scroller { overflow-x: auto; }
+
+.drawing {
   display: block;
   width: 100%;
   max-width: none;
   min-width: 40rem;
   user-select: none;
+}
+
+.caption {
+  display: block;
+  align-content: center;
+  min-height: 2.9rem;
+  margin: 0;
+  padding: 0.2rem 0.8rem;
+  background: #0004;
+  font-size: 0.95rem;
+  line-height: 1.25;
+  text-align: center;
+}
+
+.caption i { color: var(--dust); }
+
+.wind { color: var(--dust); }
+.wind path { fill: none; stroke: currentColor; stroke-width: 2; stroke-linecap: round; }
+.wind .leftward { transform-origin: 600px 0; scale: -1 1; }
+
+.earshot {
+  fill: #ffffff09;
+  stroke: #ffffff45;
+  stroke-width: 1.5;
+  stroke-dasharray: 9 7;
+  transition: transform var(--glide);
 }
 
 .tie,

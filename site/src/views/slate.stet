@@ -1,26 +1,65 @@
 // The rehearsal slate, which shows where everyone hangs and who can whisper to whom.
-import ../chalk/figure { Figure }
 import ../chalk/lettering { Chalked }
 import ../chalk/scenery { Scenery }
-import ../rules/cast { Singer, Tie }
-import ../rules/formation { Formation }
-import ../rules/stave { Spot }
+import ../concert
+import ../rules/cast { Singer }
+import ../rules/evening { draught_in }
+import ../rules/formation { Draught, Formation }
+import ../rules/stave { Spot, earshot }
+import ../story/people
+import ./floater { Floater }
 
-pub view Slate(formation: Formation, ties: [Tie]) {
+pub view Slate() {
+  var noticed = Singer.barnaby
+  live formation = concert.outlook.formation()
+
   <div class="slate">
-    <svg viewBox="0 -44 1110 704" role="group" aria-label="The rehearsal slate">
-      <Scenery/>
-      for tie in ties key (tie.one, tie.other) {
-        <path
-          class="tie"
-          data-pair="{tie.one.name} {tie.other.name}"
-          d={slur(formation.spot(tie.one), formation.spot(tie.other))}
-        />
-      }
-      <WhisperLines formation={formation}/>
-      for singer in Singer.all { <Floater singer={singer} spot={formation.spot(singer)}/> }
-    </svg>
+    <div class="scroller">
+      <svg class="drawing" viewBox="0 -44 1110 714" role="group" aria-label="The rehearsal slate">
+        <Scenery/>
+        if concert.stage == :choosing { <Wind draught={draught_in(concert.verse)}/> }
+        <Earshot spot={@formation.spot(@noticed)}/>
+        <Ties formation={@formation}/>
+        <WhisperLines formation={@formation}/>
+        for singer in Singer.all {
+          <Floater singer={singer} spot={@formation.spot(singer)} on.notice={@noticed = singer}/>
+        }
+      </svg>
+    </div>
+    <Caption singer={@noticed} neighbours={@formation.neighbours(@noticed)}/>
   </div>
+}
+
+view Caption(singer: Singer, neighbours: [Singer]) {
+  <p class="caption">
+    <b class="voice-{singer.voice.name}">"{singer.label}, {singer.voice.name}. "</b>
+    "{people.portrait(singer)} "
+    <i>"Can whisper to {people.listed(neighbours)}."</i>
+  </p>
+}
+
+view Wind(draught: Draught) {
+  <g class="wind" role="img" aria-label="The draught blows {draught.name}">
+    <Chalked text="the draught" x={600} y={-6} scale={1.7}/>
+    <path
+      class={draught.name}
+      d="M400 -18q28 -10 56 0t56 0M430 -6q20 -7 40 0t40 0M686 -12q28 -10 56 0t56 0h14m-14 -10l14 10l-14 10"
+    />
+  </g>
+}
+
+view Earshot(spot: Spot) {
+  <circle class="earshot" r={earshot} transform="translate({spot.x()} {spot.y()})"/>
+}
+
+view Ties(formation: Formation) {
+  for tie in concert.tonight.ties() key (tie.one, tie.other) {
+    <path
+      class="tie"
+      data-pair="{tie.one.name} {tie.other.name}"
+      d={slur(formation.spot(tie.one), formation.spot(tie.other))}
+    />
+  }
 }
 
 view WhisperLines(formation: Formation) {
@@ -42,15 +81,4 @@ fn slur(from: Spot, to: Spot) -> Text {
   middle_x = (from.x() + to.x()) / 2
   peak = min(start_y, end_y) - 44
   "M{from.x()} {start_y}Q{middle_x} {peak} {to.x()} {end_y}Q{middle_x} {peak - 9} {from.x()} {start_y}"
-}
-
-view Floater(singer: Singer, spot: Spot) {
-  <g
-    class="floater voice-{singer.voice.name}"
-    data-singer={singer.name}
-    style.translate="{spot.x()}px {spot.y()}px"
-  >
-    <Figure singer={singer}/>
-    <Chalked text={singer.label} x={0} y={85} scale={1.4}/>
-  </g>
 }

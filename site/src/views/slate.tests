@@ -1,4 +1,6 @@
 import test_tabs { css, open_tab }
+import ../helpers { choose, conduct, head_of, place_of }
+import ../rules/cue { Cue }
 
 with test_tabs
 
@@ -7,4 +9,47 @@ test "the slate opens with twelve singers, three old friendships and four pairs 
   expect tab.count(css(".floater")) == 12 and tab.count(css(".tie")) == 3
   expect tab.count(css(".whisper-line")) == 4
   expect tab.attribute(css(".whisper-line[data-pair='iris otto']"), "d") == "M470 190L630 230"
+}
+
+test "a dotted line joins just the heads that are drawn within the circle's radius" (
+  first: Cue,
+  second: Cue,
+) {
+  set_time_limit(120s)
+  tab = open_tab("/")
+  conduct(tab, [first])
+  tab.click("On to verse 2")
+  choose(tab, second)
+
+  radius = (tab.attribute(css(".earshot"), "r") else "").to_int() else panic("there's no circle")
+  heads = Singer.all.map(singer => head_of(tab, singer))
+  var pairs = 0
+  for i, (x, y) in heads {
+    for j in i + 1..heads.size {
+      (other_x, other_y) = heads[j]
+      if (x - other_x).pow(2) + (y - other_y).pow(2) > radius * radius { continue }
+      line = css(".whisper-line[data-pair='{Singer.all[i].name} {Singer.all[j].name}']")
+      expect tab.attribute(line, "d") == "M{x} {y}L{other_x} {other_y}"
+      pairs += 1
+    }
+  }
+
+  expect tab.count(css(".whisper-line")) == pairs
+}
+
+test "pointing at a singer circles them, and says who is in earshot" {
+  tab = open_tab("/")
+  expect tab.texts(css(".caption i")) == ["Can whisper to nobody."]
+  tab.hover(css("[data-singer=otto] .singer"))
+  expect place_of(tab, ".earshot") == (630, 230)
+  expect tab.texts(css(".caption i")) == ["Can whisper to Iris and Gus."]
+}
+
+test "a new tie is chalked once its verse has been sung, and not before" {
+  tab = open_tab("/")
+  choose(tab, Cue { let_go: :barnaby })
+  expect tab.count(css(".tie")) == 3
+  tab.click("Sing verse 1")
+  expect tab.attribute(css(".tie[data-pair='iris barnaby']"), "d")
+    == "M390 166Q430 122 470 166Q430 113 390 166"
 }

@@ -1,0 +1,48 @@
+// The page's state. The cues are all that's kept of an evening, and the rest is played from them.
+import ./rules/cast { Singer }
+import ./rules/cue { Cue, Job }
+import ./rules/evening { Evening, perform }
+
+// The conductor chooses a cue and then listens to the verse, five times over.
+pub type Stage = choosing | listening | party
+
+var cues: List<Cue> = []
+var is_listening = false
+
+// The cue that's being chosen, or whose verse is being listened to.
+pub var draft = Cue {}
+
+// The job that the next singer to be picked will get.
+pub var job_in_hand = Job.solo
+
+pub live tonight = perform(@cues)
+
+pub live stage: Stage = if @is_listening {
+  :listening
+} else if @tonight.is_over() {
+  :party
+} else {
+  :choosing
+}
+
+// The evening as far as the verse on the slate. While the conductor chooses, that verse is sung in
+// advance, so what the slate promises is just what will happen.
+pub live outlook: Evening = if @stage == :choosing { perform(@cues + [@draft]) } else { @tonight }
+pub live verse = @outlook.verses_sung() - 1
+
+pub fn take_up(job: Job) { @job_in_hand = job }
+
+pub fn toggle(job: Job, singer: Singer) {
+  if @stage == :choosing { @draft = @draft.toggled(job, singer) }
+}
+
+pub fn sing() {
+  if @stage != :choosing { return }
+  @cues.push(@draft)
+  @is_listening = true
+}
+
+pub fn go_on() {
+  @draft = Cue {}
+  @is_listening = false
+}

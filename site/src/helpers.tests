@@ -1,0 +1,38 @@
+// Steps and questions that the page tests share.
+import test_tabs { BrowserTab, css }
+import ./rules/cast { Singer }
+import ./rules/cue { Cue, Job }
+import ./views/ledge
+
+pub fn choose(tab: BrowserTab, cue: Cue) {
+  for job in Job.all {
+    singer = cue.holder(job) else continue
+    tab.click(css("button[aria-label='{ledge.title(job)}']"))
+    pick(tab, singer)
+  }
+}
+
+pub fn pick(tab: BrowserTab, singer: Singer) {
+  tab.click(css("[data-singer={singer.name}] .singer"))
+}
+
+// Sings these verses from the start of the evening, and stays to listen to the last.
+pub fn conduct(tab: BrowserTab, cues: [Cue]) {
+  for verse, cue in cues {
+    if verse > 0 { tab.click("On to verse {verse + 1}") }
+    choose(tab, cue)
+    tab.click("Sing verse {verse + 1}")
+  }
+}
+
+pub fn head_of(tab: BrowserTab, singer: Singer) -> (Int, Int) {
+  place_of(tab, ".floater[data-singer={singer.name}]")
+}
+
+// Reads a transform such as "translate(230 190)".
+pub fn place_of(tab: BrowserTab, selector: Str) -> (Int, Int) {
+  transform = tab.attribute(css(selector), "transform") else panic("it has no transform")
+  words = transform.replace("(", " ").replace(")", " ")
+  [x, y] = words.words().list().filter_map(it => it.to_int()) else panic("it has another form")
+  (x, y)
+}

@@ -1,0 +1,15 @@
+.floater { transition: transform var(--glide); }
+.ribbon { fill: none; stroke: currentColor; stroke-width: 1.2; opacity: 0.16; pointer-events: none; }
+
+.singer { cursor: pointer; outline: none; -webkit-tap-highlight-color: transparent; }
+.target { fill: transparent; }
+.singer:hover .target { fill: #ffffff0f; }
+.singer:focus-visible .target { stroke: var(--gold); stroke-width: 2.5; }
+
+/* A singer swings from the head, which stays exactly on its note. */
+.sway { scale: 1.15; animation: sway 3.1s ease-in-out infinite alternate; }
+
+@keyframes sway {
+  from { rotate: -4deg; }
+  to { rotate: 4deg; }
+}

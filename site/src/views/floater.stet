@@ -1,0 +1,46 @@
+// One singer on the slate, who is also the button that gives them a job.
+import ../chalk/figure { Figure }
+import ../chalk/lettering { Chalked }
+import ../chalk/props { Prop }
+import ../concert
+import ../rules/cast { Singer }
+import ../rules/stave { Spot }
+
+// `on.notice` is sent when the singer is pointed at, focused or picked.
+pub view Floater(singer: Singer, spot: Spot, on.notice) {
+  live job = concert.draft.job_of(singer)
+
+  fn pick() {
+    on.notice()
+    concert.toggle(concert.job_in_hand, singer)
+  }
+
+  <g
+    class="floater voice-{singer.voice.name}"
+    data-singer={singer.name}
+    transform="translate({spot.x()} {spot.y()})"
+  >
+    if @job is not some(:let_go) {
+      <path class="ribbon" d="M0 106q7 36 0 72t0 72t0 72t0 72t0 72t0 72t0 72"/>
+    }
+    <g
+      class="singer"
+      role="button"
+      tabindex="0"
+      aria-label={singer.label}
+      aria-pressed={@job == concert.job_in_hand}
+      on.click={pick()}
+      on.keydown.enter={pick()}
+      on.keydown.space.prevent={pick()}
+      on.pointermove={on.notice()}
+      on.focus={on.notice()}
+    >
+      <rect class="target" x="-39" y="-44" width="78" height="150" rx="20"/>
+      <g class="sway" style.animation-delay="{-700 * Int(singer)}ms">
+        <Figure singer={singer}/>
+        if @job is some(job) { <Prop job={job}/> }
+      </g>
+      <Chalked text={singer.label} x={0} y={99} scale={1.45}/>
+    </g>
+  </g>
+}

@@ -1,0 +1,98 @@
+// The ledge under the slate, where the conductor keeps the three jobs and the baton.
+import icons { Icon }
+import ../chalk/lettering { Squeaky }
+import ../concert
+import ../rules/cue { Job }
+import ../rules/evening { draught_in }
+import ../story/carol
+
+pub table title(job: Job) -> Str {
+  :solo      => "Solo"
+  :fruitcake => "Fruitcake"
+  :let_go    => "Let go"
+}
+
+fn effect(job: Job, verse: Int) -> Str {
+  match job {
+    :solo => "↑ up 3"
+    :fruitcake => "↓ down 3"
+    :let_go => if draught_in(verse) == :rightward { "→ right 3" } else { "← left 3" }
+  }
+}
+
+pub view Ledge() {
+  <div class="ledge">
+    match concert.stage {
+      :choosing => for job in Job.all { <JobCard job={job}/> }
+      :listening => <Lyrics verse={concert.verse}/>
+      :party => {}
+    }
+    if concert.stage != :party { <Baton/> }
+  </div>
+}
+
+view JobCard(job: Job) {
+  live holder = concert.draft.holder(job)
+  live is_in_hand = concert.job_in_hand == job
+
+  <div class="job">
+    <button
+      class="plain take-up"
+      aria-label={title(job)}
+      aria-describedby="about-{job.name}"
+      aria-pressed={@is_in_hand}
+      on.click={concert.take_up(job)}
+    >
+      <span class="job-title"><Squeaky text={title(job)}/></span>
+      <span class="about" id="about-{job.name}">
+        <span class="effect">{effect(job, concert.verse)}</span>
+        if @holder is some(holder) {
+          <b class="holder voice-{holder.voice.name}">{holder.label}</b>
+        } else {
+          <i class="holder">
+            if @is_in_hand { "pick a singer" } else { "nobody" }
+          </i>
+        }
+      </span>
+    </button>
+    if @holder is some(holder) {
+      <button
+        class="ghost icon small clear"
+        aria-label="Clear {title(job)}"
+        on.click={concert.toggle(job, holder)}
+      >
+        <Icon name={icons.x}/>
+      </button>
+    }
+  </div>
+}
+
+view Lyrics(verse: Int) {
+  (first, second) = carol.verses[verse]
+
+  <p class="lyrics">
+    <span><Squeaky text={first} rise={2.0}/></span>
+    " "
+    <span><Squeaky text={second} rise={2.0}/></span>
+  </p>
+}
+
+// One button both sings and goes on, so it keeps the focus all evening.
+view Baton() {
+  fn beat(event: PointerEvent) {
+    // The second half of a double click would skip a verse's story, or sing the next one unplanned.
+    if event.click_count > 1 { return }
+    if concert.stage == :choosing { concert.sing() } else { concert.go_on() }
+  }
+
+  <button class="baton" id="baton" on.click={beat(event)}>
+    if concert.stage == :choosing {
+      <Icon name={icons.music}/>
+      "Sing verse {concert.verse + 1}"
+    } else if concert.tonight.is_over() {
+      "Hold the last chord"
+    } else {
+      "On to verse {concert.verse + 2}"
+    }
+  </button>
+}
