@@ -75,6 +75,19 @@ pub fn Evening.formation(self) -> Formation { @formations.last() else Formation(
 
 pub fn Evening.knows(self, singer: Singer, news: News) -> Bool { knows(@whispers, singer, news) }
 
+// How the news reached this singer, unless it hasn't or they're its source.
+pub fn Evening.whisper_to(self, singer: Singer, news: News) -> Whisper? {
+  @whispers.first_where(it => it.listener == singer and it.news == news)
+}
+
+pub fn Evening.whispers_in(self, verse: Int) -> List<Whisper> {
+  @whispers.filter(it => it.verse == verse)
+}
+
+pub fn Evening.mended_in(self, verse: Int) -> List<Rift> {
+  @mendings.filter(it => it.verse == verse).map(it => it.rift)
+}
+
 pub fn Evening.is_mended(self, rift: Rift) -> Bool { is_among(@mendings, rift) }
 
 // Whether the source of the rift's news is ready to tell it.

@@ -2,6 +2,7 @@
 import ../chalk/figure { Figure }
 import ../chalk/lettering { Chalked }
 import ../chalk/props { Prop }
+import ../chalk/token { Token }
 import ../concert
 import ../rules/cast { Singer }
 import ../rules/stave { Spot }
@@ -42,5 +43,20 @@ pub view Floater(singer: Singer, spot: Spot, on.notice) {
       </g>
       <Chalked text={singer.label} x={0} y={99} scale={1.45}/>
     </g>
+    <Thoughts singer={singer}/>
   </g>
+}
+
+const thoughts_in_a_row = 3
+
+// The news that the singer has to tell, in rows above their head.
+view Thoughts(singer: Singer) {
+  live known = concert.tonight.topics().filter(news => concert.tonight.knows(singer, news))
+
+  for at, news in @known key news {
+    row = at / thoughts_in_a_row
+    in_row = min(@known.size - row * thoughts_in_a_row, thoughts_in_a_row)
+    x = 26 * (at % thoughts_in_a_row) - 13 * (in_row - 1)
+    <g class="thought" transform="translate({x} {-64 - 24 * row})"><Token news={news}/></g>
+  }
 }

@@ -8,6 +8,7 @@ import ../rules/formation { Draught, Formation }
 import ../rules/stave { Spot, earshot }
 import ../story/people
 import ./floater { Floater }
+import ./traffic { Traffic }
 
 pub view Slate() {
   var noticed = Singer.barnaby
@@ -24,6 +25,7 @@ pub view Slate() {
         for singer in Singer.all {
           <Floater singer={singer} spot={@formation.spot(singer)} on.notice={@noticed = singer}/>
         }
+        <Traffic formation={@formation}/>
       </svg>
     </div>
     <Caption singer={@noticed} neighbours={@formation.neighbours(@noticed)}/>

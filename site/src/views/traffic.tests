@@ -1,0 +1,32 @@
+import test_tabs { BrowserTab, css, open_tab }
+import ../helpers { choose }
+import ../rules/cast { Singer }
+import ../rules/cue { Cue }
+import ../rules/news { News }
+
+with test_tabs
+
+fn thinking_of(tab: BrowserTab, news: News) -> List<Singer> {
+  Singer.all.filter(it => tab.count(css("[data-singer={it.name}] [data-news={news.name}]")) == 1)
+}
+
+test "news travels on the slate before a verse, and is over its hearers' heads after it" {
+  tab = open_tab("/")
+  expect thinking_of(tab, :knot) == [:otto] and tab.count(css(".courier")) == 2
+  expect tab.attribute(css("[data-to=iris]"), "transform") == "translate(550 210)"
+  expect tab.count(css("[data-to=gus] [data-news=knot]")) == 1
+
+  tab.click("Sing verse 1")
+  expect thinking_of(tab, :knot) == [:iris, :otto, :gus]
+}
+
+test "a heart foretells a reconciliation, which gives Barnaby something new to tell" {
+  tab = open_tab("/")
+  expect tab.count(css(".heart")) == 0
+  choose(tab, Cue { let_go: :barnaby })
+  expect tab.attribute(css(".traffic [data-rift=duet]"), "transform") == "translate(430 190)"
+  expect thinking_of(tab, :wassail).is_empty()
+
+  tab.click("Sing verse 1")
+  expect thinking_of(tab, :wassail) == [:barnaby]
+}
