@@ -17,6 +17,12 @@
   --gold: #f7d070;
   --rose: #ff8f8f;
 
+  --paper: #f7eedb;
+  --ink: #2d2220;
+  --faded-ink: #63524a;
+  --rule: #ddcdb0;
+  --berry: #9c2a3a;
+
   --glide: 0.7s cubic-bezier(0.3, 0.9, 0.4, 1);
 }
 

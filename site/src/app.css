@@ -1,7 +1,18 @@
 .hall {
-  max-width: 100rem;
+  --programme-width: 22.5rem;
+
+  /* The slate is as large as it can be with its ledge still on the screen. */
+  max-width: calc(max(43rem, (100dvh - 13rem) * 1.555) + var(--programme-width) + 3.5rem);
   margin-inline: auto;
-  padding: 0.4rem 1rem 1rem;
+  padding: 0.3rem clamp(0.3rem, 1.5vw, 1rem) 0.5rem;
+  background: none;
+  color: var(--chalk);
 }
 
-h1 { margin: 0; color: var(--gold); font-size: 2rem; line-height: 1; }
+h1 { margin: 0; color: var(--gold); font-size: 1.9rem; line-height: 1; }
+
+main { display: grid; grid-template-columns: minmax(0, 1fr); gap: 1rem; }
+
+@media (width >= 64rem) {
+  main { grid-template-columns: minmax(0, 1fr) var(--programme-width); }
+}

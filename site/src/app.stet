@@ -1,6 +1,7 @@
 // Basses in the Rafters, a story game about a choir that has been at the helium.
 import ./chalk/lettering { Squeaky }
 import ./views/ledge { Ledge }
+import ./views/programme { Programme }
 import ./views/slate { Slate }
 
 view Page() {
@@ -10,6 +11,7 @@ view Page() {
     </header>
     <main>
       <div class="stage"><Slate/><Ledge/></div>
+      <Programme/>
     </main>
   </div>
 }

@@ -2,6 +2,7 @@
 import ./rules/cast { Singer }
 import ./rules/cue { Cue, Job }
 import ./rules/evening { Evening, perform }
+import ./rules/rifts { Rift }
 
 // The conductor chooses a cue and then listens to the verse, five times over.
 pub type Stage = choosing | listening | party
@@ -14,6 +15,9 @@ pub var draft = Cue {}
 
 // The job that the next singer to be picked will get.
 pub var job_in_hand = Job.solo
+
+// The rift that's open in the programme.
+pub var followed: Rift? = :duet
 
 pub live tonight = perform(@cues)
 
@@ -30,7 +34,14 @@ pub live stage: Stage = if @is_listening {
 pub live outlook: Evening = if @stage == :choosing { perform(@cues + [@draft]) } else { @tonight }
 pub live verse = @outlook.verses_sung() - 1
 
+// The rift whose singers and news stand out on the slate.
+pub live spotlit = if @stage == :choosing { @followed } else { none }
+
 pub fn take_up(job: Job) { @job_in_hand = job }
+
+pub fn follow(rift: Rift) {
+  @followed = if @followed == rift { none } else { rift }
+}
 
 pub fn toggle(job: Job, singer: Singer) {
   if @stage == :choosing { @draft = @draft.toggled(job, singer) }
@@ -43,6 +54,7 @@ pub fn sing() {
 }
 
 pub fn go_on() {
+  if @followed is some(rift) and @tonight.is_mended(rift) { @followed = none }
   @draft = Cue {}
   @is_listening = false
 }

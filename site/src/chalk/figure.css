@@ -13,3 +13,5 @@
 .features { stroke: var(--chalk); stroke-width: 1.6; }
 .eyes { stroke: var(--chalk); stroke-width: 3.4; }
 .mouth { fill: var(--slate); stroke: var(--chalk); stroke-width: 1.8; }
+
+.faces { flex: none; width: auto; height: 2.5em; border-radius: 0.5em; background: var(--slate); }

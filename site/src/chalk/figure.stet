@@ -48,3 +48,12 @@ pub view Figure(singer: Singer) {
     <ellipse class="mouth" cy="11" rx="3.5" ry="3.5"/>
   </g>
 }
+
+// Heads and shoulders on a chip of slate, for use among text.
+pub view Faces(singers: [Singer]) {
+  <svg class="faces" viewBox="-38 -46 {singers.size * 58 + 18} 84" aria-hidden="true">
+    for at, singer in singers key singer {
+      <g transform="translate({at * 58} 0)"><Figure singer={singer}/></g>
+    }
+  </svg>
+}

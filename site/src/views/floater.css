@@ -6,6 +6,10 @@
 .singer:hover .target { fill: #ffffff0f; }
 .singer:focus-visible .target { stroke: var(--gold); stroke-width: 2.5; }
 
+.spotlight { fill: #f7d07026; stroke: #f7d07080; stroke-width: 2; }
+.thought:not(.sought) :global(.token) { scale: 0.85; opacity: 0.8; }
+.sought :global(.token) { scale: 1.15; filter: drop-shadow(0 0 5px var(--gold)); }
+
 /* A singer swings from the head, which stays exactly on its note. */
 .sway { scale: 1.15; animation: sway 3.1s ease-in-out infinite alternate; }
 

@@ -10,6 +10,7 @@ import ../rules/stave { Spot }
 // `on.notice` is sent when the singer is pointed at, focused or picked.
 pub view Floater(singer: Singer, spot: Spot, on.notice) {
   live job = concert.draft.job_of(singer)
+  live is_in_spotlight = concert.spotlit is some(rift) and rift.involves(singer)
 
   fn pick() {
     on.notice()
@@ -36,6 +37,7 @@ pub view Floater(singer: Singer, spot: Spot, on.notice) {
       on.pointermove={on.notice()}
       on.focus={on.notice()}
     >
+      if @is_in_spotlight { <circle class="spotlight" r="42"/> }
       <rect class="target" x="-39" y="-44" width="78" height="150" rx="20"/>
       <g class="sway" style.animation-delay="{-700 * Int(singer)}ms">
         <Figure singer={singer}/>
@@ -57,6 +59,12 @@ view Thoughts(singer: Singer) {
     row = at / thoughts_in_a_row
     in_row = min(@known.size - row * thoughts_in_a_row, thoughts_in_a_row)
     x = 26 * (at % thoughts_in_a_row) - 13 * (in_row - 1)
-    <g class="thought" transform="translate({x} {-64 - 24 * row})"><Token news={news}/></g>
+    <g
+      class="thought"
+      class.sought={concert.spotlit?.news == news}
+      transform="translate({x} {-64 - 24 * row})"
+    >
+      <Token news={news}/>
+    </g>
   }
 }

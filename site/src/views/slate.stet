@@ -22,10 +22,10 @@ pub view Slate() {
         <Earshot spot={@formation.spot(@noticed)}/>
         <Ties formation={@formation}/>
         <WhisperLines formation={@formation}/>
+        <Traffic formation={@formation}/>
         for singer in Singer.all {
           <Floater singer={singer} spot={@formation.spot(singer)} on.notice={@noticed = singer}/>
         }
-        <Traffic formation={@formation}/>
       </svg>
     </div>
     <Caption singer={@noticed} neighbours={@formation.neighbours(@noticed)}/>

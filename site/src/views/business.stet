@@ -1,0 +1,73 @@
+// The list of unfinished business, which says what each rift is waiting for.
+import ../chalk/figure { Faces }
+import ../chalk/token { NewsName }
+import ../concert
+import ../rules/cast { Singer }
+import ../rules/rifts { Rift }
+import ../rules/standing { Standing, standing_of }
+import ../story/people { listed }
+import ../story/quarrels
+
+pub view Business() {
+  <ul class="business">
+    for rift in Rift.all { <Entry rift={rift}/> }
+  </ul>
+}
+
+view Entry(rift: Rift) {
+  live state = standing_of(rift, concert.tonight)
+  live is_followed = concert.followed == rift
+  live is_mending = concert.outlook.is_mended(rift)
+
+  <li
+    data-rift={rift.name}
+    class.mending={@is_mending}
+    class.dormant={@state is :waiting(_)}
+    class.lost={@state.is_lost()}
+  >
+    <button class="plain summary" aria-expanded={@is_followed} on.click={concert.follow(rift)}>
+      <Faces singers={[rift.other, rift.hearer]}/>
+      <span>
+        <b class="title">{quarrels.title(rift)}</b>
+        " "
+        <i class="pair">{listed([rift.other, rift.hearer])}</i>
+      </span>
+    </button>
+    if @is_followed { <p class="grievance">{quarrels.grievance(rift)}</p> }
+    <p class="standing">
+      if @is_mending and @state != :mended {
+        "♥ They'll make it up if you sing now."
+      } else if not @state.is_lost() and standing_of(rift, concert.outlook) is :spoiled(teller) {
+        <span class="warning-words">
+          "Careful! If you sing now, {rift.hearer.label} will hear it from {teller.label}."
+        </span>
+      } else {
+        <Obstacle rift={rift} state={@state}/>
+      }
+    </p>
+  </li>
+}
+
+view Obstacle(rift: Rift, state: Standing) {
+  match state {
+    :mended => "♥ Mended."
+    :waiting(first) => "Not until {quarrels.title(first)} is mended."
+    :unheard(hearers) => <Errand rift={rift} hearers={hearers}/>
+    :apart => "The news has arrived. Now bring the two of them together."
+    :spoiled(teller) => "Too late. {rift.hearer.label} heard it from {teller.label}."
+    :forestalled(rival) => "Too late. {rival.hearer.label} has said yes to {rival.other.label}."
+    :stranded(first) => "Not tonight. It needed {quarrels.title(first)}."
+  }
+}
+
+view Errand(rift: Rift, hearers: [Singer]) {
+  "{listed(hearers)} must hear "
+  <NewsName news={rift.news}/>
+  if rift.news.source == rift.other {
+    " from {rift.other.label} himself."
+  } else {
+    ", which starts with {rift.news.source.label}"
+    if rift.news.kind == :recipe { " and passes only between aprons" }
+    ". Then the pair must meet."
+  }
+}

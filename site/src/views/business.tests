@@ -1,0 +1,78 @@
+import test_tabs { BrowserTab, css, open_tab }
+import ../helpers { choose, conduct }
+import ../rules/cue { Cue }
+import ../rules/pencil
+
+with test_tabs
+
+fn said_of(tab: BrowserTab, rift: Rift) -> Text {
+  tab.texts(css("li[data-rift={rift.name}] .standing")).join("")
+}
+
+fn after(cues: [Cue]) -> BrowserTab {
+  tab = open_tab("/")
+  conduct(tab, cues)
+  tab.click(css("#baton"))
+  tab
+}
+
+test "each rift says what it's waiting for" {
+  tab = open_tab("/")
+  expect said_of(tab, :duet) == "Iris must hear Barnaby's apology from Barnaby himself."
+  expect said_of(tab, :marrow)
+    == "Gus must hear what the goat ate, which starts with Noor. Then the pair must meet."
+  expect said_of(tab, :fruitcake).starts_with(
+    "Maud and Dot must hear the lost ingredient, which starts with Cedric and passes only"
+  )
+  expect said_of(tab, :rota) == "Not until The Marrow Affair is mended."
+}
+
+test "a promised reconciliation isn't counted until it's sung" {
+  tab = open_tab("/")
+  choose(tab, Cue { let_go: :barnaby })
+  expect said_of(tab, :duet) == "♥ They'll make it up if you sing now."
+  expect tab.texts(css(".tally")) == ["Verse 1 of 5 · 0 mended"]
+  tab.click("Sing verse 1")
+  tab.click("On to verse 2")
+  expect said_of(tab, :duet) == "♥ Mended."
+  expect said_of(tab, :punch).starts_with("Kofi must hear the honey wassail")
+  expect tab.texts(css(".tally")) == ["Verse 2 of 5 · 1 mended"]
+}
+
+test "a sister who has heard is no longer waited for" {
+  expect said_of(after([Cue { let_go: :cedric }]), :fruitcake).starts_with("Dot must hear")
+}
+
+test "once the news has arrived, only the meeting is left" {
+  tab = after(pencil.cues_for(:letter)[..3])
+  expect said_of(tab, :letter) == "The news has arrived. Now bring the two of them together."
+}
+
+test "the conductor is warned in the verse that would spoil Otto's confession" {
+  tab = after([Cue {}; 2])
+  expect said_of(tab, :knot) == "Careful! If you sing now, Winifred will hear it from Pip."
+  choose(tab, Cue { fruitcake: :pip })
+  expect said_of(tab, :knot) == "Winifred must hear who tied the goose from Otto himself."
+}
+
+test "gossip spoils Otto's confession, and all that would have followed it" {
+  tab = after([Cue {}; 3])
+  expect said_of(tab, :knot) == "Too late. Winifred heard it from Pip."
+  expect said_of(tab, :letter) == "Not tonight. It needed The Granny Knot."
+  expect said_of(tab, :wedding) == "Not tonight. It needed The Lost Letter."
+}
+
+test "one proposal rules out the other" {
+  expect said_of(after(pencil.cues_for(:wedding)), :voyage)
+    == "Too late. Noor has said yes to Felix."
+}
+
+test "opening a rift lights up its singers and its news" {
+  tab = open_tab("/")
+  tab.click(css("li[data-rift=marrow] .summary"))
+  expect tab.count(css(".spotlight")) == 2 and tab.count(css(".sought")) == 1
+  expect tab.count(css("[data-singer=gus] .spotlight, [data-singer=cedric] .spotlight")) == 2
+  expect tab.count(css("[data-singer=noor] .sought")) == 1
+  tab.click(css("li[data-rift=marrow] .summary"))
+  expect tab.count(css(".spotlight, .sought, .grievance")) == 0
+}
