@@ -63,8 +63,9 @@ test "gossip spoils Otto's confession, and all that would have followed it" {
 }
 
 test "one proposal rules out the other" {
-  expect said_of(after(pencil.cues_for(:wedding)), :voyage)
-    == "Too late. Noor has said yes to Felix."
+  tab = after(pencil.cues_for(:wedding))
+  tab.click("Unfinished business")
+  expect said_of(tab, :voyage) == "Too late. Noor has said yes to Felix."
 }
 
 test "opening a rift lights up its singers and its news" {

@@ -18,6 +18,9 @@
   text-align: center;
 }
 
+.leaves { flex: none; justify-content: center; margin: 0; }
+.leaves :global([aria-selected="true"]) { color: var(--berry); }
+
 .leaf { position: relative; flex: 1; min-height: 0; margin: 0; padding: 0; overflow-y: auto; }
 
 /* Beside the slate, the programme takes the slate's height, and scrolls. */

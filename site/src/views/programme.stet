@@ -1,13 +1,47 @@
 // The paper programme beside the slate, which has all of the evening's words.
-import ../concert
+import widgets/tabs
+import ../concert { Stage }
 import ../rules/evening { verse_count }
 import ./business { Business }
+import ./chronicle { Chronicle }
+
+table Leaf | label: Str {
+  business | "Unfinished business"
+  story    | "Story so far"
+}
+
+table leaf_for(stage: Stage) -> Leaf {
+  :choosing            => :business
+  :listening or :party => :story
+}
 
 pub view Programme() {
   <aside class="programme light" aria-label="The programme">
     <p class="tally" role="status">
       "Verse {concert.verse + 1} of {verse_count} · {concert.tonight.mendings.size} mended"
     </p>
-    <div class="leaf"><Business/></div>
+    // The key turns to the right leaf whenever the stage changes.
+    <Leaves key={concert.stage} stage={concert.stage}/>
   </aside>
+}
+
+view Leaves(stage: Stage) {
+  var leaf = leaf_for(stage)
+
+  <tabs.Tabs
+    id="leaves"
+    class="leaves"
+    aria-label="Leaves of the programme"
+    items={Leaf.all}
+    selected={@leaf}
+    on.select={@leaf = value}
+  >
+    view label(item) { {item.label} }
+  </tabs.Tabs>
+  <tabs.Panel id="leaves" class="leaf" key={@leaf}>
+    match @leaf {
+      :business => <Business/>
+      :story => <Chronicle evening={concert.tonight}/>
+    }
+  </tabs.Panel>
 }

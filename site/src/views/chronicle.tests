@@ -1,0 +1,52 @@
+import test_tabs { css, open_tab }
+import ../helpers { choose, conduct }
+import ../rules/cue { Cue }
+import ../rules/pencil
+
+with test_tabs
+
+test "a verse is told only once it has been sung" {
+  tab = open_tab("/")
+  choose(tab, Cue { let_go: :barnaby })
+  tab.click("Story so far")
+  expect tab.count(css(".blank")) == 1 and tab.count(css(".chapter")) == 0
+
+  tab.click("Sing verse 1")
+  expect tab.texts(css(".scene h3")) == ["The Unfinished Duet"]
+  expect tab.texts(css(".sequel")) == ["Barnaby is now ready to tell: the honey wassail"]
+  expect tab.texts(css(".told"))
+    == ["Barnaby tells Iris.", "Otto tells Barnaby and Gus.", "Noor tells Cedric."]
+}
+
+test "the latest verse comes first, and a mishap stays in its own verse" {
+  tab = open_tab("/")
+  conduct(tab, [Cue {}; 4])
+  expect tab.texts(css(".chapter h2")) == ["Verse 4", "Verse 3", "Verse 2", "Verse 1"]
+  expect tab.texts(css(".told"))
+    == ["Pip tells Winifred.", "Gus tells Pip.", "Otto tells Iris and Gus."]
+  expect tab.count(css("[data-verse='4'] .hush")) == 1 and tab.count(css(".mishap")) == 1
+  expect tab.has_text(css("[data-verse='3'] .mishap"), "Winifred hears it from Pip.")
+}
+
+test "every scene can be reached by clicking" {
+  rift = each(Rift.all)
+  cues = pencil.cues_for(rift)
+  tab = open_tab("/")
+  conduct(tab, cues)
+  expect tab.texts(css("[data-verse='{cues.size}'] h3")).has(quarrels.title(rift))
+}
+
+test "when both suitors ask in the same verse, Kofi is let down" {
+  tab = open_tab("/")
+  conduct(tab, [
+    Cue { solo: :felix, fruitcake: :barnaby, let_go: :otto },
+    Cue { solo: :otto, fruitcake: :gus, let_go: :iris },
+    Cue { solo: :noor, let_go: :felix },
+    Cue { solo: :felix, fruitcake: :maud, let_go: :dot },
+    Cue { solo: :kofi, let_go: :noor },
+  ])
+  titles = tab.texts(css(".scene h3"))
+  expect titles.has("Special Delivery") and not titles.has("The Puffin Boat")
+  expect tab.texts(css(".mishap"))
+    == ["Noor tells Kofi, as gently as helium allows, that Felix asked first."]
+}
