@@ -39,6 +39,26 @@ pub fn Formation.neighbours(self, singer: Singer) -> List<Singer> {
   Singer.all.filter(other => @can_talk(singer, other))
 }
 
+// The groups that the dotted lines join, each with its singers in order from left to right.
+pub fn Formation.huddles(self) -> List<List<Singer>> {
+  var huddles = List<List<Singer>>()
+  for singer in Singer.all {
+    if not huddles.any(huddle => huddle.has(singer)) { huddles.push(@huddle_around(singer)) }
+  }
+
+  huddles
+}
+
+fn Formation.huddle_around(self, singer: Singer) -> List<Singer> {
+  var huddle: List<Singer> = [singer], visited = 0
+  while visited < huddle.size {
+    huddle += @neighbours(huddle[visited]).filter(it => not huddle.has(it))
+    visited += 1
+  }
+
+  huddle.sorted_by(it => @spot(it).column)
+}
+
 pub fn Formation.moved(self, cue: Cue, ties: [Tie], draught: Draught) -> Formation {
   Formation {
     spots: Singer.all.map(singer => Spot {

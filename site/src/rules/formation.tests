@@ -43,3 +43,9 @@ test order_after {
   :pip, :rightward      => "CBNFIMOGKDWP"
   :winifred, :rightward => "CBNFIMOGKPDW"
 }
+
+test "a huddle takes in the neighbours of neighbours" {
+  huddles = Formation().huddles()
+  expect huddles.size == 8
+  expect huddles.filter(it => it.size > 1) == [[:iris, :otto, :gus, :pip, :winifred]]
+}
