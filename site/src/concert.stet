@@ -58,3 +58,9 @@ pub fn go_on() {
   @draft = Cue {}
   @is_listening = false
 }
+
+pub fn start_over() {
+  @cues = []
+  @draft = Cue {}
+  @is_listening = false
+}

@@ -7,3 +7,5 @@ pub const verses: List<(Text, Text)> = [
   ("For grudges are but ballast, love,", "and we have come this way."),
   ("So sing, before the air wears off,", "whatever's left to say."),
 ]
+
+pub const amen: (Text, Text) = ("And peace on earth, when we get down.", "Ameeeeeeeeeeen!")

@@ -45,7 +45,7 @@ pub view Floater(singer: Singer, spot: Spot, on.notice) {
       </g>
       <Chalked text={singer.label} x={0} y={99} scale={1.45}/>
     </g>
-    <Thoughts singer={singer}/>
+    if concert.stage != :party { <Thoughts singer={singer}/> }
   </g>
 }
 

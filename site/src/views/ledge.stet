@@ -24,10 +24,10 @@ pub view Ledge() {
   <div class="ledge">
     match concert.stage {
       :choosing => for job in Job.all { <JobCard job={job}/> }
-      :listening => <Lyrics verse={concert.verse}/>
-      :party => {}
+      :listening => <Lyrics lines={carol.verses[concert.verse]}/>
+      :party => <Lyrics lines={carol.amen}/>
     }
-    if concert.stage != :party { <Baton/> }
+    <Baton/>
   </div>
 }
 
@@ -67,8 +67,8 @@ view JobCard(job: Job) {
   </div>
 }
 
-view Lyrics(verse: Int) {
-  (first, second) = carol.verses[verse]
+view Lyrics(lines: (Text, Text)) {
+  (first, second) = lines
 
   <p class="lyrics">
     <span><Squeaky text={first} rise={2.0}/></span>
@@ -82,13 +82,19 @@ view Baton() {
   fn beat(event: PointerEvent) {
     // The second half of a double click would skip a verse's story, or sing the next one unplanned.
     if event.click_count > 1 { return }
-    if concert.stage == :choosing { concert.sing() } else { concert.go_on() }
+    match concert.stage {
+      :choosing => concert.sing()
+      :listening => concert.go_on()
+      :party => concert.start_over()
+    }
   }
 
   <button class="baton" id="baton" on.click={beat(event)}>
     if concert.stage == :choosing {
       <Icon name={icons.music}/>
       "Sing verse {concert.verse + 1}"
+    } else if concert.stage == :party {
+      "Another evening"
     } else if concert.tonight.is_over() {
       "Hold the last chord"
     } else {

@@ -2,17 +2,20 @@
 import widgets/tabs
 import ../concert { Stage }
 import ../rules/evening { verse_count }
+import ./afterparty { Afterparty }
 import ./business { Business }
 import ./chronicle { Chronicle }
 
 table Leaf | label: Str {
   business | "Unfinished business"
   story    | "Story so far"
+  party    | "Party"
 }
 
 table leaf_for(stage: Stage) -> Leaf {
-  :choosing            => :business
-  :listening or :party => :story
+  :choosing  => :business
+  :listening => :story
+  :party     => :party
 }
 
 pub view Programme() {
@@ -32,7 +35,7 @@ view Leaves(stage: Stage) {
     id="leaves"
     class="leaves"
     aria-label="Leaves of the programme"
-    items={Leaf.all}
+    items={Leaf.all.filter(it => it != :party or stage == :party)}
     selected={@leaf}
     on.select={@leaf = value}
   >
@@ -42,6 +45,7 @@ view Leaves(stage: Stage) {
     match @leaf {
       :business => <Business/>
       :story => <Chronicle evening={concert.tonight}/>
+      :party => <Afterparty evening={concert.tonight}/>
     }
   </tabs.Panel>
 }

@@ -33,6 +33,8 @@
 
 .caption i { color: var(--dust); }
 
+.chord-name { color: var(--gold); }
+
 .wind { color: var(--dust); }
 .wind path { fill: none; stroke: currentColor; stroke-width: 2; stroke-linecap: round; }
 .wind .leftward { transform-origin: 600px 0; scale: -1 1; }

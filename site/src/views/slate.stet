@@ -3,10 +3,12 @@ import ../chalk/lettering { Chalked }
 import ../chalk/scenery { Scenery }
 import ../concert
 import ../rules/cast { Singer }
+import ../rules/chord { chord_of }
 import ../rules/evening { draught_in }
 import ../rules/formation { Draught, Formation }
 import ../rules/stave { Spot, earshot }
 import ../story/people
+import ./finale { Finale }
 import ./floater { Floater }
 import ./traffic { Traffic }
 
@@ -19,7 +21,12 @@ pub view Slate() {
       <svg class="drawing" viewBox="0 -44 1110 714" role="group" aria-label="The rehearsal slate">
         <Scenery/>
         if concert.stage == :choosing { <Wind draught={draught_in(concert.verse)}/> }
-        <Earshot spot={@formation.spot(@noticed)}/>
+        <ChordName formation={@formation}/>
+        if concert.stage == :party {
+          <Finale formation={@formation}/>
+        } else {
+          <Earshot spot={@formation.spot(@noticed)}/>
+        }
         <Ties formation={@formation}/>
         <WhisperLines formation={@formation}/>
         <Traffic formation={@formation}/>
@@ -47,6 +54,14 @@ view Wind(draught: Draught) {
       class={draught.name}
       d="M400 -18q28 -10 56 0t56 0M430 -6q20 -7 40 0t40 0M686 -12q28 -10 56 0t56 0h14m-14 -10l14 10l-14 10"
     />
+  </g>
+}
+
+view ChordName(formation: Formation) {
+  live sounding = chord_of(formation)
+
+  <g class="chord-name" role="img" aria-label="The choir is sounding {@sounding.label}">
+    <Chalked text={@sounding.label} x={990} y={-2} scale={2.2}/>
   </g>
 }
 

@@ -1,0 +1,97 @@
+// The party, which is told from the last chord. Only a reconciliation's epilogue mentions any news,
+// so nobody here acts on something that they may not have heard.
+import ../rules/cast { Singer }
+import ../rules/chord { Chord }
+import ../rules/formation { Formation }
+import ../rules/rifts { Rift }
+import ./people { listed }
+
+pub table title(chord: Chord) -> Str {
+  :c_major      => "The Long Table"
+  :d_minor      => "The Power Cut"
+  :e_minor      => "The Snowing In"
+  :f_major      => "The Kitchen Party"
+  :g_major      => "The Barn Dance"
+  :a_minor      => "The Lantern Walk"
+  :b_diminished => "The Goose Chase"
+}
+
+pub table opening(chord: Chord) -> Str {
+  :c_major      => "The chord is as plain and warm as a loaf. On hearing it, the audience pushes every trestle into one, and the village sits down to supper like a family that has forgotten what it's like."
+  :d_minor      => "The chord is so solemn that the lights go out. The party is held by forty candle ends, and people tell ghost stories, which are not at all frightening in those voices."
+  :e_minor      => "The chord is soft and wondering, and when it stops, everyone can hear the snow. By ten it's up to the latch. They make beds of the stage curtains, and nobody is sorry."
+  :f_major      => "The chord smells faintly of toast. The party moves into the hall's kitchen, which holds six, and stays there, all ninety of it, passing things overhead."
+  :g_major      => "The chord is clearly on its way somewhere, and the floor goes with it. The chairs are stacked in a minute. They strip the willow until two, and the lighter dancers have to be fetched back with a pole."
+  :a_minor      => "The chord aches a little, like a good memory. Nobody wants the lights on afterwards, so they take the mince pies down to the frozen pond, with lanterns, and name everyone who used to sing."
+  :b_diminished => "The chord is a dreadful question, and the goose answers it by working loose. The party is held at a run, across four fields, with the sherry. It's agreed to be the best in years."
+}
+
+pub fn harmony(chord: Chord, formation: Formation) -> Text {
+  in_tune = chord.singers(formation)
+  astray = Singer.all.filter(singer => not in_tune.has(singer))
+  if astray.is_empty() {
+    return "All twelve are on {chord.label}, and the tea urn rings until morning."
+  }
+
+  "{in_tune.size} of the 12 are on {chord.label}, with other suggestions from {listed(astray)}."
+}
+
+pub const basses_in_rafters = "All three basses finish in the rafters. They carve their initials there, and ask if it might be the back row from now on."
+
+// Those who hang together come down together, in a place that depends on their average height.
+pub fn landing(huddle: [Singer], formation: Formation) -> Text {
+  require not huddle.is_empty()
+
+  place = perch(huddle.sum(singer => Int(formation.spot(singer).pitch)) / huddle.size)
+  verb = if huddle.size == 1 { "comes down alone" } else { "come down together" }
+  "{listed(huddle)} {verb} {place}."
+}
+
+table perch(pitch: Int) -> Str {
+  0..=1  => "in the front row's laps"
+  2..=3  => "beside the mince pies"
+  4..=5  => "on the piano"
+  6..=7  => "in the Christmas tree"
+  8..=10 => "through the paper chains"
+  else   => "by ladder, at midnight"
+}
+
+// A singer's night depends on whether they ended on a note of the chord.
+pub table night_of(singer: Singer, is_in_tune: Bool) -> Str {
+  :cedric   | true  => "Cedric says a grace of only four words."
+  :cedric   | false => "Cedric forgives the trifle."
+  :barnaby  | true  => "Barnaby hums all night, like a contented hive."
+  :barnaby  | false => "Barnaby stands behind things, out of habit."
+  :noor     | true  => "Noor isn't asked about a single rash."
+  :noor     | false => "Noor is called away to a hamster."
+  :felix    | true  => "Felix gets everyone's coat to the right address."
+  :felix    | false => "Felix is bitten by somebody's fur collar."
+  :iris     | true  => "Iris is heard to play boogie-woogie."
+  :iris     | false => "Iris maintains that hers was the right note."
+  :maud     | true  => "Maud is asked for a second slice, and has to sit down."
+  :maud     | false => "Maud finds her cake holding a door open."
+  :otto     | true  => "Otto bends a poker into a swan."
+  :otto     | false => "Otto's hat doesn't come down until Tuesday."
+  :gus      | true  => "Gus smiles, and is asked if he's well."
+  :gus      | false => "Gus measures the sprouts."
+  :kofi     | true  => "Kofi says that he's happy, so he is."
+  :kofi     | false => "Kofi gives his honest opinion of the raffle."
+  :pip      | true  => "Pip breaks a wine glass with a top C, by request."
+  :pip      | false => "Pip explains that it was jazz."
+  :dot      | true  => "Dot forgets to call time."
+  :dot      | false => "Dot collects the glasses, some of them still in use."
+  :winifred | true  => "Winifred minutes the evening as “satisfactory”, and underlines it."
+  :winifred | false => "Winifred forms a subcommittee on gravity."
+}
+
+pub table epilogue(rift: Rift) -> Str {
+  :duet      => "Barnaby and Iris finish their duet in the car park, in their own voices. It has taken thirty years and four minutes."
+  :knot      => "Winifred keeps Otto on as marshal, and teaches him the bowline."
+  :marrow    => "Gus leaves a marrow on the vicarage step. Cedric leaves a cardigan on Gus's."
+  :fruitcake => "Maud and Dot bake next year's cake together. One person can lift it."
+  :punch     => "Dot's new punch is called the Ferryman. The old one is doing well on the ferry."
+  :letter    => "Pip writes to the college again, and Felix takes it there himself. She starts in September."
+  :rota      => "Iris and Maud do the flowers together. There's always one orange gladiolus."
+  :wedding   => "Felix and Noor are married in June. The goat eats the bouquet."
+  :voyage    => "A postcard comes from Kofi and Noor, slightly pecked. The puffins are all well."
+}

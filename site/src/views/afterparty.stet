@@ -1,0 +1,46 @@
+// The story of the party.
+import ../chalk/figure { Faces }
+import ../chalk/lettering { Squeaky }
+import ../rules/cast { Singer }
+import ../rules/chord { Chord, are_basses_in_rafters, chord_of }
+import ../rules/evening { Evening }
+import ../rules/formation { Formation }
+import ../story/party
+
+pub view Afterparty(evening: Evening) {
+  live formation = evening.formation()
+  live last_chord = chord_of(@formation)
+
+  <article class="afterparty">
+    <h2><Squeaky text={party.title(@last_chord)} rise={3.0}/></h2>
+    <p class="harmony">{party.harmony(@last_chord, @formation)}</p>
+    <p>{party.opening(@last_chord)}</p>
+    if are_basses_in_rafters(@formation) { <p class="basses">{party.basses_in_rafters}</p> }
+    for at, huddle in @formation.huddles() key at {
+      <Huddle singers={huddle} formation={@formation} last_chord={@last_chord}/>
+    }
+    <h3><Squeaky text="And Afterwards"/></h3>
+    for mending in evening.mendings key mending.rift {
+      <p class="epilogue">{party.epilogue(mending.rift)}</p>
+    }
+    <p class="farewell">
+      if evening.mendings.is_empty() {
+        "Everyone goes home with the grudge that they came with. But the goose can be patched."
+      } else {
+        "No evening has room for everything. But the goose can be patched."
+      }
+    </p>
+  </article>
+}
+
+view Huddle(singers: [Singer], formation: Formation, last_chord: Chord) {
+  <div class="huddle" class.alone={singers.size == 1}>
+    <Faces singers={singers}/>
+    <p>
+      <b>{party.landing(singers, formation)}</b>
+      for singer in singers {
+        " {party.night_of(singer, last_chord.has(formation.spot(singer).pitch))}"
+      }
+    </p>
+  </div>
+}
