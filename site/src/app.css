@@ -9,8 +9,6 @@
   color: var(--chalk);
 }
 
-h1 { margin: 0; color: var(--gold); font-size: 1.9rem; line-height: 1; }
-
 main { display: grid; grid-template-columns: minmax(0, 1fr); gap: 1rem; }
 
 @media (width >= 64rem) {

@@ -1,14 +1,12 @@
 // Basses in the Rafters, a story game about a choir that has been at the helium.
-import ./chalk/lettering { Squeaky }
 import ./views/ledge { Ledge }
+import ./views/masthead { Masthead }
 import ./views/programme { Programme }
 import ./views/slate { Slate }
 
 view Page() {
   <div class="hall dark">
-    <header class="masthead">
-      <h1><Squeaky text="Basses in the Rafters" rise={5.0}/></h1>
-    </header>
+    <Masthead/>
     <main>
       <div class="stage"><Slate/><Ledge/></div>
       <Programme/>

@@ -1,4 +1,6 @@
-import test_tabs { css, open_tab }
+import test_tabs { css, open_blank_tab, open_tab }
+import ./helpers { choose, conduct, head_of }
+import ./rules/cue { Cue }
 
 with test_tabs
 
@@ -6,4 +8,65 @@ test "the title is chalked, and can still be read as text" {
   tab = open_tab("/")
   expect tab.texts(css("h1")) == ["Basses in the Rafters"]
   expect tab.count(css("h1 path")) == 18
+}
+
+test "going back unsings a verse, and leaves its cue to be changed" {
+  tab = open_tab("/")
+  expect tab.is_disabled("Back a verse")
+  conduct(tab, [Cue { let_go: :barnaby }])
+  tab.click("On to verse 2")
+  choose(tab, Cue { solo: :dot })
+  tab.click("Back a verse")
+  expect tab.texts(css(".tally")) == ["Verse 1 of 5 · 0 mended"]
+  expect tab.texts(css(".holder")) == ["pick a singer", "nobody", "Barnaby"]
+  expect tab.count(css(".tie")) == 3 and tab.count(css("[data-singer=iris] .thought")) == 0
+  tab.reload()
+  expect tab.is_visible("Sing verse 1")
+}
+
+test "starting again asks first" {
+  tab = open_tab("/")
+  conduct(tab, [Cue { let_go: :barnaby }])
+  tab.click("From the top")
+  tab.click("Cancel")
+  expect tab.texts(css(".tally")) == ["Verse 1 of 5 · 1 mended"]
+  tab.click("From the top")
+  tab.click("Start again")
+  expect head_of(tab, :barnaby) == (230, 190)
+  tab.reload()
+  expect tab.texts(css(".tally")) == ["Verse 1 of 5 · 0 mended"]
+}
+
+test "an evening carries on after a reload" {
+  tab = open_tab("/")
+  conduct(tab, [Cue { let_go: :barnaby }, Cue { solo: :barnaby }])
+  tab.reload()
+  expect tab.texts(css(".tally")) == ["Verse 3 of 5 · 1 mended"]
+  expect head_of(tab, :barnaby) == (470, 70) and head_of(tab, :iris) == (390, 150)
+}
+
+test "a verse that's sung in one tab doesn't move the choir in another" {
+  first = open_tab("/")
+  second = open_tab("/")
+  conduct(first, [Cue { let_go: :barnaby }])
+  conduct(second, [Cue { solo: :barnaby }])
+  expect head_of(first, :barnaby) == (470, 190) and head_of(second, :barnaby) == (230, 70)
+}
+
+test "a saved evening that breaks the rules is set aside" {
+  tab = open_tab("/")
+  tab.store(
+    :local,
+    "evening",
+    each(`{"cues":[{},{},{},{},{},{}]}`, `{"cues":[{"solo":"pip","let_go":"pip"}]}`, "goose"),
+  )
+  tab.reload()
+  expect tab.is_visible("Sing verse 1")
+}
+
+test "the concert goes on when nothing can be saved" {
+  tab = open_tab("/")
+  tab.set_storage_full(true)
+  conduct(tab, [Cue { let_go: :barnaby }, Cue {}])
+  expect tab.texts(css(".tally")) == ["Verse 2 of 5 · 1 mended"]
 }

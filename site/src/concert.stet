@@ -1,13 +1,21 @@
 // The page's state. The cues are all that's kept of an evening, and the rest is played from them.
+import json { Json }
+import storage
 import ./rules/cast { Singer }
 import ./rules/cue { Cue, Job }
-import ./rules/evening { Evening, perform }
+import ./rules/evening { Evening, perform, verse_count }
 import ./rules/rifts { Rift }
 
 // The conductor chooses a cue and then listens to the verse, five times over.
 pub type Stage = choosing | listening | party
 
-var cues: List<Cue> = []
+data SavedEvening { cues: List<Cue> = [] } where cues.size <= verse_count
+SavedEvening is Json
+
+// This is only read as the page opens, so two tabs can't upset each other's evenings.
+live saved = storage.slot("evening", SavedEvening {})
+
+var cues = @saved.value.cues
 var is_listening = false
 
 // The cue that's being chosen, or whose verse is being listened to.
@@ -51,6 +59,7 @@ pub fn sing() {
   if @stage != :choosing { return }
   @cues.push(@draft)
   @is_listening = true
+  save()
 }
 
 pub fn go_on() {
@@ -63,4 +72,14 @@ pub fn start_over() {
   @cues = []
   @draft = Cue {}
   @is_listening = false
+  save()
 }
+
+// Unsings the latest verse, and leaves its cue ready to be changed.
+pub fn go_back() {
+  @draft = @cues.pop() else return
+  @is_listening = false
+  save()
+}
+
+fn save() { @saved.set(SavedEvening { cues: @cues }) }

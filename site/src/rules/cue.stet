@@ -1,4 +1,5 @@
 // What the conductor decides before a verse.
+import json { Json }
 import ./cast { Singer }
 
 pub type Job = solo | fruitcake | let_go
@@ -7,6 +8,8 @@ pub type Job = solo | fruitcake | let_go
 pub data Cue { solo: Singer? = none, fruitcake: Singer? = none, let_go: Singer? = none }
   where (solo is none or (solo != fruitcake and solo != let_go))
     and (fruitcake is none or fruitcake != let_go)
+
+Cue is Json
 
 pub fn Cue.holder(self, job: Job) -> Singer? {
   match job {

@@ -1,0 +1,40 @@
+// The title, and the buttons that aren't part of conducting a verse.
+import icons { Icon }
+import widgets/dialog
+import ../chalk/lettering { Squeaky }
+import ../concert
+
+pub view Masthead() {
+  live is_at_start = concert.tonight.verses_sung() == 0
+
+  <header>
+    <h1><Squeaky text="Basses in the Rafters" rise={5.0}/></h1>
+    <div class="tools">
+      <Tool
+        icon={icons.undo_2}
+        label="Back a verse"
+        disabled={@is_at_start}
+        on.click={concert.go_back()}
+      />
+      <Tool
+        icon={icons.rotate_ccw}
+        label="From the top"
+        disabled={@is_at_start}
+        on.click={ask_to_start_over()}
+      />
+    </div>
+  </header>
+  <dialog.ConfirmDialog/>
+}
+
+view Tool(icon: icons.Drawing, label: Str, ...button) {
+  <button class="ghost small" ...><Icon name={icon}/>{label}</button>
+}
+
+action ask_to_start_over() {
+  skip if running
+
+  if await dialog.confirm("Start the evening again?", accept: "Start again") {
+    concert.start_over()
+  }
+}
