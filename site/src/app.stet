@@ -1,11 +1,22 @@
 // Basses in the Rafters, a story game about a choir that has been at the helium.
+import widgets/shortcuts
+import ./concert
+import ./rules/cue { Job }
 import ./views/ledge { Ledge }
 import ./views/masthead { Masthead }
 import ./views/programme { Programme }
 import ./views/slate { Slate }
 
+const job_keys: List<shortcuts.Command<Job>> =
+  Job.all.map(job => shortcuts.Command { id: job, label: ledge.title(job), keys: "{Int(job) + 1}" })
+
 view Page() {
-  <div class="hall dark">
+  var keys = shortcuts.Listener()
+
+  <div
+    class="hall dark"
+    on.keydown={if @keys.press(event, job_keys) is some(job) { concert.take_up(job) }}
+  >
     <Masthead/>
     <main>
       <div class="stage"><Slate/><Ledge/></div>

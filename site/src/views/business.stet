@@ -7,8 +7,10 @@ import ../rules/rifts { Rift }
 import ../rules/standing { Standing, standing_of }
 import ../story/people { listed }
 import ../story/quarrels
+import ./help
 
 pub view Business() {
+  if concert.tonight.verses_sung() == 0 { <help.Prologue/> }
   <ul class="business">
     for rift in Rift.all { <Entry rift={rift}/> }
   </ul>
@@ -45,6 +47,7 @@ view Entry(rift: Rift) {
         <Obstacle rift={rift} state={@state}/>
       }
     </p>
+    if @is_followed and not @is_mending { <help.PencilNote rift={rift}/> }
   </li>
 }
 

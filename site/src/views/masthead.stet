@@ -3,13 +3,17 @@ import icons { Icon }
 import widgets/dialog
 import ../chalk/lettering { Squeaky }
 import ../concert
+import ./booklet { Booklet }
+import ./help
 
 pub view Masthead() {
+  var shows_rules = false
   live is_at_start = concert.tonight.verses_sung() == 0
 
   <header>
     <h1><Squeaky text="Basses in the Rafters" rise={5.0}/></h1>
     <div class="tools">
+      <Tool icon={icons.info} label="How to play" on.click={@shows_rules = true}/>
       <Tool
         icon={icons.undo_2}
         label="Back a verse"
@@ -24,6 +28,9 @@ pub view Masthead() {
       />
     </div>
   </header>
+  if @shows_rules {
+    <Booklet label="How to conduct" on.close={@shows_rules = false}><help.Rules/></Booklet>
+  }
   <dialog.ConfirmDialog/>
 }
 
