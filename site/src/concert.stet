@@ -5,6 +5,7 @@ import ./rules/cast { Singer }
 import ./rules/cue { Cue, Job }
 import ./rules/evening { Evening, perform, verse_count }
 import ./rules/rifts { Rift }
+import ./scrapbook
 
 // The conductor chooses a cue and then listens to the verse, five times over.
 pub type Stage = choosing | listening | party
@@ -60,6 +61,7 @@ pub fn sing() {
   @cues.push(@draft)
   @is_listening = true
   save()
+  scrapbook.remember(@tonight)
 }
 
 pub fn go_on() {

@@ -3,17 +3,21 @@ import icons { Icon }
 import widgets/dialog
 import ../chalk/lettering { Squeaky }
 import ../concert
+import ../scrapbook
+import ./album { Album }
 import ./booklet { Booklet }
 import ./help
 
 pub view Masthead() {
   var shows_rules = false
+  var shows_scrapbook = false
   live is_at_start = concert.tonight.verses_sung() == 0
 
   <header>
     <h1><Squeaky text="Basses in the Rafters" rise={5.0}/></h1>
     <div class="tools">
       <Tool icon={icons.info} label="How to play" on.click={@shows_rules = true}/>
+      <Tool icon={icons.book_heart} label="Scrapbook" on.click={@shows_scrapbook = true}/>
       <Tool
         icon={icons.undo_2}
         label="Back a verse"
@@ -30,6 +34,11 @@ pub view Masthead() {
   </header>
   if @shows_rules {
     <Booklet label="How to conduct" on.close={@shows_rules = false}><help.Rules/></Booklet>
+  }
+  if @shows_scrapbook {
+    <Booklet label="The scrapbook" on.close={@shows_scrapbook = false}>
+      <Album memories={scrapbook.memories}/>
+    </Booklet>
   }
   <dialog.ConfirmDialog/>
 }

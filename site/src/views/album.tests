@@ -1,0 +1,43 @@
+import test_tabs { BrowserTab, css, open_tab }
+import ../helpers { choose, conduct }
+import ../rules/cue { Cue }
+import ../rules/pencil
+
+with test_tabs
+
+fn totals(tab: BrowserTab) -> Text {
+  tab.click("Scrapbook")
+  tab.texts(css(".totals")).join("")
+}
+
+test "a reconciliation that's only been promised isn't pasted in" {
+  tab = open_tab("/")
+  choose(tab, Cue { let_go: :barnaby })
+  expect totals(tab) == "0 of 9 reconciliations · 0 of 7 parties · most in one evening: 0"
+  expect tab.count(css(".found")) == 0
+}
+
+test "the scrapbook gathers several evenings, and counts a repeat once" {
+  tab = open_tab("/")
+  conduct(tab, pencil.cues_for(:voyage))
+  tab.click("Hold the last chord")
+  tab.click("Another evening")
+  conduct(tab, pencil.cues_for(:fruitcake) + [Cue { let_go: :barnaby }])
+  tab.reload()
+  expect totals(tab) == "4 of 9 reconciliations · 1 of 7 parties · most in one evening: 3"
+  expect tab.texts(css(".found b")) == [
+    "The Unfinished Duet",
+    "Mother's Fruitcake",
+    "A Remark About Punch",
+    "The Puffin Boat",
+    "The Power Cut",
+  ]
+}
+
+test "two tabs paste into the same scrapbook" {
+  first = open_tab("/")
+  second = open_tab("/")
+  conduct(first, pencil.cues_for(:duet))
+  conduct(second, pencil.cues_for(:knot))
+  expect totals(first) == "2 of 9 reconciliations · 0 of 7 parties · most in one evening: 1"
+}
