@@ -27,6 +27,7 @@
 }
 
 body {
+  min-height: 100dvh;
   background: radial-gradient(90rem 40rem at 35% 0, #41293a, transparent) no-repeat var(--night);
   color: var(--chalk);
 }

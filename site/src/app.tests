@@ -1,4 +1,4 @@
-import test_tabs { css, open_blank_tab, open_tab }
+import test_tabs { css, open_tab }
 import ./helpers { choose, conduct, head_of }
 import ./rules/cue { Cue }
 
@@ -69,4 +69,13 @@ test "the concert goes on when nothing can be saved" {
   tab.set_storage_full(true)
   conduct(tab, [Cue { let_go: :barnaby }, Cue {}])
   expect tab.texts(css(".tally")) == ["Verse 2 of 5 · 1 mended"]
+}
+
+test "the page fits a phone, and the baton is on a laptop's first screen" {
+  tab = open_tab("/")
+  tab.resize(360, 740)
+  expect not tab.overflows_horizontally(css("html"))
+  tab.resize(1366, 768)
+  baton = tab.bounding_box(css("#baton"))
+  expect baton.y + baton.height < 768.0
 }

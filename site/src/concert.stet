@@ -5,6 +5,7 @@ import ./rules/cast { Singer }
 import ./rules/cue { Cue, Job }
 import ./rules/evening { Evening, perform, verse_count }
 import ./rules/rifts { Rift }
+import ./rules/standing { useful_news }
 import ./scrapbook
 
 // The conductor chooses a cue and then listens to the verse, five times over.
@@ -42,6 +43,9 @@ pub live stage: Stage = if @is_listening {
 // advance, so what the slate promises is just what will happen.
 pub live outlook: Evening = if @stage == :choosing { perform(@cues + [@draft]) } else { @tonight }
 pub live verse = @outlook.verses_sung() - 1
+
+// Old news goes on being whispered, but drawing it all would bury the choir.
+pub live chalked_news = useful_news(@tonight)
 
 // The rift whose singers and news stand out on the slate.
 pub live spotlit = if @stage == :choosing { @followed } else { none }

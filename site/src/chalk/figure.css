@@ -14,4 +14,4 @@
 .eyes { stroke: var(--chalk); stroke-width: 3.4; }
 .mouth { fill: var(--slate); stroke: var(--chalk); stroke-width: 1.8; }
 
-.faces { flex: none; width: auto; height: 2.5em; border-radius: 0.5em; background: var(--slate); }
+.faces { flex: none; width: auto; max-width: 100%; height: 2.5em; border-radius: 0.5em; background: var(--slate); }

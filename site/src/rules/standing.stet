@@ -1,6 +1,7 @@
 // What stands between a rift and its mending.
 import ./cast { Singer }
 import ./evening { Evening }
+import ./news { News }
 import ./rifts { Rift }
 
 pub type Standing =
@@ -14,6 +15,11 @@ pub type Standing =
 
 // Whether it's too late for this evening, whatever the conductor does.
 pub fn Standing.is_lost(self) -> Bool { self is :spoiled(_) | :forestalled(_) | :stranded(_) }
+
+// The news that's going round, and could still mend something.
+pub fn useful_news(evening: Evening) -> List<News> {
+  Rift.all.filter(rift => standing_of(rift, evening) is :unheard(_) | :apart).map(rift => rift.news)
+}
 
 pub fn standing_of(rift: Rift, evening: Evening) -> Standing {
   if evening.is_mended(rift) { return :mended }

@@ -3,7 +3,7 @@ import ../chalk/figure { Faces }
 import ../chalk/lettering { Squeaky }
 import ../chalk/token { NewsName }
 import ../rules/cast { Singer }
-import ../rules/evening { Evening }
+import ../rules/evening { Evening, verse_count }
 import ../rules/gossip { Whisper }
 import ../rules/news { News }
 import ../rules/rifts { Rift }
@@ -24,7 +24,10 @@ view Chapter(evening: Evening, verse: Int) {
 
   <article class="chapter" data-verse={verse + 1}>
     <h2>"Verse {verse + 1}"</h2>
-    for rift in evening.mended_in(verse) { <Scene rift={rift}/> }
+    for rift in evening.mended_in(verse) {
+      <Scene rift={rift}/>
+      if verse + 1 < verse_count { <Sequel rift={rift}/> }
+    }
     for rift in Rift.all {
       if scenes.mishap(rift, evening, verse) is some(mishap) { <p class="mishap">{mishap}</p> }
     }
@@ -41,12 +44,13 @@ view Scene(rift: Rift) {
     <div class="vignette"><Faces singers={[rift.other, rift.hearer]}/></div>
     <h3><Squeaky text={quarrels.title(rift)} rise={2.0}/></h3>
     for paragraph in scenes.paragraphs(rift) { <p>{paragraph}</p> }
-    if Rift.all.first_where(it => it.follows == rift) is some(sequel) {
-      <p class="sequel">
-        "{sequel.news.source.label} is now ready to tell: " <NewsName news={sequel.news}/>
-      </p>
-    }
   </div>
+}
+
+view Sequel(rift: Rift) {
+  news = Rift.all.first_where(it => it.follows == rift)?.news else return
+
+  <p class="sequel">"{news.source.label} is now ready to tell: " <NewsName news={news}/></p>
 }
 
 view Rumour(news: News, whispers: [Whisper]) {

@@ -7,8 +7,22 @@
 .singer:focus-visible .target { stroke: var(--gold); stroke-width: 2.5; }
 
 .spotlight { fill: #f7d07026; stroke: #f7d07080; stroke-width: 2; }
-.thought:not(.sought) :global(.token) { scale: 0.85; opacity: 0.8; }
+.thought:not(.sought) :global(.token) { scale: 0.92; }
 .sought :global(.token) { scale: 1.15; filter: drop-shadow(0 0 5px var(--gold)); }
+
+.heart {
+  fill: var(--rose);
+  stroke: var(--chalk);
+  stroke-width: 2;
+  stroke-linejoin: round;
+  transform-origin: 27px -34px;
+  animation: throb 0.7s ease-in-out infinite alternate;
+  pointer-events: none;
+}
+
+@keyframes throb {
+  to { scale: 1.2; }
+}
 
 /* A singer swings from the head, which stays exactly on its note. */
 .sway { scale: 1.15; animation: sway 3.1s ease-in-out infinite alternate; }

@@ -11,6 +11,7 @@ import ../rules/stave { Spot }
 pub view Floater(singer: Singer, spot: Spot, on.notice) {
   live job = concert.draft.job_of(singer)
   live is_in_spotlight = concert.spotlit is some(rift) and rift.involves(singer)
+  live is_making_up = concert.outlook.mended_in(concert.verse).any(rift => rift.involves(singer))
 
   fn pick() {
     on.notice()
@@ -45,7 +46,12 @@ pub view Floater(singer: Singer, spot: Spot, on.notice) {
       </g>
       <Chalked text={singer.label} x={0} y={99} scale={1.45}/>
     </g>
-    if concert.stage != :party { <Thoughts singer={singer}/> }
+    if concert.stage != :party {
+      <Thoughts singer={singer}/>
+      if @is_making_up {
+        <path class="heart" d="M27 -20C1 -36 17 -54 27 -41C37 -54 53 -36 27 -20z"/>
+      }
+    }
   </g>
 }
 
@@ -53,7 +59,7 @@ const thoughts_in_a_row = 3
 
 // The news that the singer has to tell, in rows above their head.
 view Thoughts(singer: Singer) {
-  live known = concert.tonight.topics().filter(news => concert.tonight.knows(singer, news))
+  live known = concert.chalked_news.filter(news => concert.tonight.knows(singer, news))
 
   for at, news in @known key news {
     row = at / thoughts_in_a_row

@@ -15,7 +15,7 @@
   display: block;
   width: 100%;
   max-width: none;
-  min-width: 40rem;
+  min-width: 36rem;
   user-select: none;
 }
 
@@ -54,8 +54,17 @@
   animation: chalk-in 0.9s;
 }
 
-.tie { fill: var(--rose); stroke: var(--rose); stroke-width: 1; opacity: 0.8; }
+.tie { fill: var(--rose); stroke: var(--rose); stroke-width: 1; opacity: 0.6; }
+.tie.taut { stroke-width: 2.5; opacity: 1; }
 .whisper-line { stroke: var(--chalk); stroke-width: 5; stroke-dasharray: 0.1 11; }
+
+.slide-hint { display: none; margin: 0; color: var(--gold); font-size: 0.8rem; text-align: center; }
+
+@media (width < 38rem) {
+  .slate { border-width: 5px; }
+  .slide-hint { display: block; }
+  .caption { min-height: 3.8rem; font-size: 0.88rem; }
+}
 
 @keyframes chalk-in {
   0%, 40% { opacity: 0; }

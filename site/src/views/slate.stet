@@ -29,12 +29,13 @@ pub view Slate() {
         }
         <Ties formation={@formation}/>
         <WhisperLines formation={@formation}/>
-        <Traffic formation={@formation}/>
+        if concert.stage != :party { <Traffic formation={@formation}/> }
         for singer in Singer.all {
           <Floater singer={singer} spot={@formation.spot(singer)} on.notice={@noticed = singer}/>
         }
       </svg>
     </div>
+    <p class="slide-hint">"Slide the slate sideways to see all twelve."</p>
     <Caption singer={@noticed} neighbours={@formation.neighbours(@noticed)}/>
   </div>
 }
@@ -73,11 +74,14 @@ view Ties(formation: Formation) {
   for tie in concert.tonight.ties() key (tie.one, tie.other) {
     <path
       class="tie"
+      class.taut={is_tugging(tie.one) or is_tugging(tie.other)}
       data-pair="{tie.one.name} {tie.other.name}"
       d={slur(formation.spot(tie.one), formation.spot(tie.other))}
     />
   }
 }
+
+fn is_tugging(singer: Singer) -> Bool { concert.draft.job_of(singer) is some(:solo | :fruitcake) }
 
 view WhisperLines(formation: Formation) {
   for one in Singer.all {
@@ -96,6 +100,6 @@ view WhisperLines(formation: Formation) {
 fn slur(from: Spot, to: Spot) -> Text {
   (start_y, end_y) = (from.y() - 24, to.y() - 24)
   middle_x = (from.x() + to.x()) / 2
-  peak = min(start_y, end_y) - 44
+  peak = min(start_y, end_y) - 36 - (from.x() - to.x()).abs() / 6
   "M{from.x()} {start_y}Q{middle_x} {peak} {to.x()} {end_y}Q{middle_x} {peak - 9} {from.x()} {start_y}"
 }

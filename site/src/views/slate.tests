@@ -51,5 +51,5 @@ test "a new tie is chalked once its verse has been sung, and not before" {
   expect tab.count(css(".tie")) == 3
   tab.click("Sing verse 1")
   expect tab.attribute(css(".tie[data-pair='iris barnaby']"), "d")
-    == "M390 166Q430 122 470 166Q430 113 390 166"
+    == "M390 166Q430 117 470 166Q430 108 390 166"
 }

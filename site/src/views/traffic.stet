@@ -1,5 +1,4 @@
-// What passes in the verse that's on the slate: news along the dotted lines, and a heart between
-// each pair who make it up.
+// The news that passes along the dotted lines in the verse that's on the slate.
 import ../chalk/token { Token }
 import ../concert
 import ../rules/formation { Formation }
@@ -7,18 +6,12 @@ import ../rules/gossip { Whisper }
 import ../rules/stave { Spot }
 
 pub view Traffic(formation: Formation) {
+  live passing =
+    concert.outlook.whispers_in(concert.verse).filter(it => concert.chalked_news.has(it.news))
+
   <g class="traffic" aria-hidden="true">
-    for at, whisper in concert.outlook.whispers_in(concert.verse)
-        key (whisper.news, whisper.listener) {
+    for at, whisper in @passing key (whisper.news, whisper.listener) {
       <Courier whisper={whisper} formation={formation} turn={at}/>
-    }
-    for rift in concert.outlook.mended_in(concert.verse) {
-      <g
-        data-rift={rift.name}
-        transform={midway(formation.spot(rift.hearer), formation.spot(rift.other))}
-      >
-        <path class="heart" d="M0 -18C-30 -36 -12 -56 0 -42C12 -56 30 -36 0 -18z"/>
-      </g>
     }
   </g>
 }

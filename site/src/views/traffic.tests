@@ -24,9 +24,10 @@ test "a heart foretells a reconciliation, which gives Barnaby something new to t
   tab = open_tab("/")
   expect tab.count(css(".heart")) == 0
   choose(tab, Cue { let_go: :barnaby })
-  expect tab.attribute(css(".traffic [data-rift=duet]"), "transform") == "translate(430 190)"
-  expect thinking_of(tab, :wassail).is_empty()
+  expect Singer.all.filter(it => tab.count(css("[data-singer={it.name}] .heart")) == 1)
+    == [:barnaby, :iris]
+  expect thinking_of(tab, :wassail).is_empty() and thinking_of(tab, :sorry) == [:barnaby]
 
   tab.click("Sing verse 1")
-  expect thinking_of(tab, :wassail) == [:barnaby]
+  expect thinking_of(tab, :wassail) == [:barnaby] and thinking_of(tab, :sorry).is_empty()
 }
