@@ -1,17 +1,17 @@
 import test_tabs { css, open_tab }
-import ./helpers { choose, conduct, head_of }
+import ./helpers { choose, conduct, head_of, open_muted }
 import ./rules/cue { Cue }
 
 with test_tabs
 
 test "the title is chalked, and can still be read as text" {
-  tab = open_tab("/")
+  tab = open_muted()
   expect tab.texts(css("h1")) == ["Basses in the Rafters"]
   expect tab.count(css("h1 path")) == 18
 }
 
 test "going back unsings a verse, and leaves its cue to be changed" {
-  tab = open_tab("/")
+  tab = open_muted()
   expect tab.is_disabled("Back a verse")
   conduct(tab, [Cue { let_go: :barnaby }])
   tab.click("On to verse 2")
@@ -25,7 +25,7 @@ test "going back unsings a verse, and leaves its cue to be changed" {
 }
 
 test "starting again asks first" {
-  tab = open_tab("/")
+  tab = open_muted()
   conduct(tab, [Cue { let_go: :barnaby }])
   tab.click("From the top")
   tab.click("Cancel")
@@ -38,7 +38,7 @@ test "starting again asks first" {
 }
 
 test "an evening carries on after a reload" {
-  tab = open_tab("/")
+  tab = open_muted()
   conduct(tab, [Cue { let_go: :barnaby }, Cue { solo: :barnaby }])
   tab.reload()
   expect tab.texts(css(".tally")) == ["Verse 3 of 5 · 1 mended"]
@@ -46,15 +46,15 @@ test "an evening carries on after a reload" {
 }
 
 test "a verse that's sung in one tab doesn't move the choir in another" {
-  first = open_tab("/")
-  second = open_tab("/")
+  first = open_muted()
+  second = open_muted()
   conduct(first, [Cue { let_go: :barnaby }])
   conduct(second, [Cue { solo: :barnaby }])
   expect head_of(first, :barnaby) == (470, 190) and head_of(second, :barnaby) == (230, 70)
 }
 
 test "a saved evening that breaks the rules is set aside" {
-  tab = open_tab("/")
+  tab = open_muted()
   tab.store(
     :local,
     "evening",
@@ -65,17 +65,37 @@ test "a saved evening that breaks the rules is set aside" {
 }
 
 test "the concert goes on when nothing can be saved" {
-  tab = open_tab("/")
+  tab = open_muted()
   tab.set_storage_full(true)
   conduct(tab, [Cue { let_go: :barnaby }, Cue {}])
   expect tab.texts(css(".tally")) == ["Verse 2 of 5 · 1 mended"]
 }
 
 test "the page fits a phone, and the baton is on a laptop's first screen" {
-  tab = open_tab("/")
+  tab = open_muted()
   tab.resize(360, 740)
   expect not tab.overflows_horizontally(css("html"))
   tab.resize(1366, 768)
   baton = tab.bounding_box(css("#baton"))
   expect baton.y + baton.height < 768.0
+}
+
+test "muting is remembered" {
+  tab = open_tab("/")
+  tab.click("Mute")
+  tab.reload()
+  expect tab.is_visible("Unmute")
+}
+
+test "a whole evening plays in a real browser, sound and all" {
+  set_time_limit(120s)
+  tab = open_tab("/")
+  conduct(tab, [Cue { let_go: :barnaby }, Cue {}, Cue {}, Cue {}, Cue {}])
+  tab.click("Hold the last chord")
+  expect tab.count(css(".epilogue")) == 1 and tab.browser_messages() == []
+}
+
+test "a conductor who flails can't break the page" {
+  set_time_limit(120s)
+  open_tab("/").run_random_steps(150)
 }

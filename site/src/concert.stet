@@ -1,6 +1,8 @@
 // The page's state. The cues are all that's kept of an evening, and the rest is played from them.
 import json { Json }
 import storage
+import ./music/score
+import ./music/voices
 import ./rules/cast { Singer }
 import ./rules/cue { Cue, Job }
 import ./rules/evening { Evening, perform, verse_count }
@@ -57,7 +59,9 @@ pub fn follow(rift: Rift) {
 }
 
 pub fn toggle(job: Job, singer: Singer) {
-  if @stage == :choosing { @draft = @draft.toggled(job, singer) }
+  if @stage != :choosing { return }
+  @draft = @draft.toggled(job, singer)
+  voices.play(score.squeak(@outlook.formation().spot(singer).pitch))
 }
 
 pub fn sing() {
@@ -66,26 +70,32 @@ pub fn sing() {
   @is_listening = true
   save()
   scrapbook.remember(@tonight)
+  voices.play(score.verse(@tonight.formation()))
 }
 
 pub fn go_on() {
   if @followed is some(rift) and @tonight.is_mended(rift) { @followed = none }
-  @draft = Cue {}
-  @is_listening = false
+  stop_listening(Cue {})
+  if @stage == :party { voices.play(score.last_chord(@tonight.formation())) }
 }
 
 pub fn start_over() {
   @cues = []
-  @draft = Cue {}
-  @is_listening = false
+  stop_listening(Cue {})
   save()
 }
 
 // Unsings the latest verse, and leaves its cue ready to be changed.
 pub fn go_back() {
-  @draft = @cues.pop() else return
-  @is_listening = false
+  latest = @cues.pop() else return
+  stop_listening(latest)
   save()
+}
+
+fn stop_listening(next_draft: Cue) {
+  @draft = next_draft
+  @is_listening = false
+  voices.hush()
 }
 
 fn save() { @saved.set(SavedEvening { cues: @cues }) }

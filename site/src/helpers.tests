@@ -1,8 +1,15 @@
 // Steps and questions that the page tests share.
-import test_tabs { BrowserTab, css }
+import test_tabs { BrowserTab, css, open_tab }
 import ./rules/cast { Singer }
 import ./rules/cue { Cue, Job }
 import ./views/ledge
+
+// Sound needs Chromium, so a muted page can stay in the much faster simulated browser.
+pub fn open_muted() -> BrowserTab {
+  tab = open_tab("/")
+  if tab.is_visible("Mute") { tab.click("Mute") }
+  tab
+}
 
 pub fn choose(tab: BrowserTab, cue: Cue) {
   for job in Job.all {

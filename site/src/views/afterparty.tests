@@ -1,12 +1,12 @@
-import test_tabs { BrowserTab, css, open_tab, role }
-import ../helpers { conduct, head_of }
+import test_tabs { BrowserTab, css, role }
+import ../helpers { conduct, head_of, open_muted }
 import ../rules/cue { Cue }
 import ../rules/pencil
 
 with test_tabs
 
 fn party_after(cues: [Cue]) -> BrowserTab {
-  tab = open_tab("/")
+  tab = open_muted()
   conduct(tab, cues)
   expect not tab.is_visible("Party")
   tab.click("Hold the last chord")

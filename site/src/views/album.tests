@@ -1,5 +1,5 @@
-import test_tabs { BrowserTab, css, open_tab }
-import ../helpers { choose, conduct }
+import test_tabs { BrowserTab, css }
+import ../helpers { choose, conduct, open_muted }
 import ../rules/cue { Cue }
 import ../rules/pencil
 
@@ -11,14 +11,14 @@ fn totals(tab: BrowserTab) -> Text {
 }
 
 test "a reconciliation that's only been promised isn't pasted in" {
-  tab = open_tab("/")
+  tab = open_muted()
   choose(tab, Cue { let_go: :barnaby })
   expect totals(tab) == "0 of 9 reconciliations · 0 of 7 parties · most in one evening: 0"
   expect tab.count(css(".found")) == 0
 }
 
 test "the scrapbook gathers several evenings, and counts a repeat once" {
-  tab = open_tab("/")
+  tab = open_muted()
   conduct(tab, pencil.cues_for(:voyage))
   tab.click("Hold the last chord")
   tab.click("Another evening")
@@ -35,8 +35,8 @@ test "the scrapbook gathers several evenings, and counts a repeat once" {
 }
 
 test "two tabs paste into the same scrapbook" {
-  first = open_tab("/")
-  second = open_tab("/")
+  first = open_muted()
+  second = open_muted()
   conduct(first, pencil.cues_for(:duet))
   conduct(second, pencil.cues_for(:knot))
   expect totals(first) == "2 of 9 reconciliations · 0 of 7 parties · most in one evening: 1"

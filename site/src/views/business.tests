@@ -1,5 +1,5 @@
-import test_tabs { BrowserTab, css, open_tab }
-import ../helpers { choose, conduct }
+import test_tabs { BrowserTab, css }
+import ../helpers { choose, conduct, open_muted }
 import ../rules/cue { Cue }
 import ../rules/pencil
 
@@ -10,14 +10,14 @@ fn said_of(tab: BrowserTab, rift: Rift) -> Text {
 }
 
 fn after(cues: [Cue]) -> BrowserTab {
-  tab = open_tab("/")
+  tab = open_muted()
   conduct(tab, cues)
   tab.click(css("#baton"))
   tab
 }
 
 test "each rift says what it's waiting for" {
-  tab = open_tab("/")
+  tab = open_muted()
   expect said_of(tab, :duet) == "Iris must hear Barnaby's apology from Barnaby himself."
   expect said_of(tab, :marrow)
     == "Gus must hear what the goat ate, which starts with Noor. Then the pair must meet."
@@ -28,7 +28,7 @@ test "each rift says what it's waiting for" {
 }
 
 test "a promised reconciliation isn't counted until it's sung" {
-  tab = open_tab("/")
+  tab = open_muted()
   choose(tab, Cue { let_go: :barnaby })
   expect said_of(tab, :duet) == "♥ They'll make it up if you sing now."
   expect tab.texts(css(".tally")) == ["Verse 1 of 5 · 0 mended"]
@@ -69,7 +69,7 @@ test "one proposal rules out the other" {
 }
 
 test "opening a rift lights up its singers and its news" {
-  tab = open_tab("/")
+  tab = open_muted()
   tab.click(css("li[data-rift=marrow] .summary"))
   expect tab.count(css(".spotlight")) == 2 and tab.count(css(".sought")) == 1
   expect tab.count(css("[data-singer=gus] .spotlight, [data-singer=cedric] .spotlight")) == 2

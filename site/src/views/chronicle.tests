@@ -1,12 +1,12 @@
-import test_tabs { css, open_tab }
-import ../helpers { choose, conduct }
+import test_tabs { css }
+import ../helpers { choose, conduct, open_muted }
 import ../rules/cue { Cue }
 import ../rules/pencil
 
 with test_tabs
 
 test "a verse is told only once it has been sung" {
-  tab = open_tab("/")
+  tab = open_muted()
   choose(tab, Cue { let_go: :barnaby })
   tab.click("Story so far")
   expect tab.count(css(".blank")) == 1 and tab.count(css(".chapter")) == 0
@@ -19,7 +19,7 @@ test "a verse is told only once it has been sung" {
 }
 
 test "the latest verse comes first, and a mishap stays in its own verse" {
-  tab = open_tab("/")
+  tab = open_muted()
   conduct(tab, [Cue {}; 4])
   expect tab.texts(css(".chapter h2")) == ["Verse 4", "Verse 3", "Verse 2", "Verse 1"]
   expect tab.texts(css(".told"))
@@ -31,13 +31,13 @@ test "the latest verse comes first, and a mishap stays in its own verse" {
 test "every scene can be reached by clicking" {
   rift = each(Rift.all)
   cues = pencil.cues_for(rift)
-  tab = open_tab("/")
+  tab = open_muted()
   conduct(tab, cues)
   expect tab.texts(css("[data-verse='{cues.size}'] h3")).has(quarrels.title(rift))
 }
 
 test "when both suitors ask in the same verse, Kofi is let down" {
-  tab = open_tab("/")
+  tab = open_muted()
   conduct(tab, [
     Cue { solo: :felix, fruitcake: :barnaby, let_go: :otto },
     Cue { solo: :otto, fruitcake: :gus, let_go: :iris },

@@ -31,3 +31,9 @@
   from { rotate: -4deg; }
   to { rotate: 4deg; }
 }
+
+.singing :global(.mouth) { transform-origin: 0 10px; animation: sing 0.29s ease-in-out infinite alternate; }
+
+@keyframes sing {
+  to { scale: 1.3 1.8; }
+}

@@ -40,7 +40,11 @@ pub view Floater(singer: Singer, spot: Spot, on.notice) {
     >
       if @is_in_spotlight { <circle class="spotlight" r="42"/> }
       <rect class="target" x="-39" y="-44" width="78" height="150" rx="20"/>
-      <g class="sway" style.animation-delay="{-700 * Int(singer)}ms">
+      <g
+        class="sway"
+        class.singing={concert.stage != :choosing}
+        style.animation-delay="{-700 * Int(singer)}ms"
+      >
         <Figure singer={singer}/>
         if @job is some(job) { <Prop job={job}/> }
       </g>

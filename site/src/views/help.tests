@@ -1,10 +1,10 @@
-import test_tabs { css, open_tab, role }
-import ../helpers { pick }
+import test_tabs { css, role }
+import ../helpers { open_muted, pick }
 
 with test_tabs
 
 test "the prologue's advice works, and is put away afterwards" {
-  tab = open_tab("/")
+  tab = open_muted()
   for name in tab.texts(css(".first-tip b")) { tab.click(role(:button, name)) }
   tab.click("Sing verse 1")
   expect tab.texts(css(".scene h3")) == ["The Unfinished Duet"]
@@ -13,7 +13,7 @@ test "the prologue's advice works, and is put away afterwards" {
 }
 
 test "the rules open and close, and the keys that they mention work" {
-  tab = open_tab("/")
+  tab = open_muted()
   tab.click("How to play")
   expect tab.has_text(role(:dialog), "The keys 1, 2 and 3 choose a job.")
   tab.click("Close")
@@ -27,7 +27,7 @@ test "the rules open and close, and the keys that they mention work" {
 }
 
 test "a pencil note is hidden until it's asked for" {
-  tab = open_tab("/")
+  tab = open_muted()
   tab.click(css("li[data-rift=rota] .summary"))
   expect not tab.is_visible("Solo for Cedric. Let Gus go.")
   tab.click("Stuck? Read the pencil note")

@@ -1,11 +1,11 @@
-import test_tabs { css, open_tab, role }
-import ../helpers { choose, conduct, head_of, pick }
+import test_tabs { css, role }
+import ../helpers { choose, conduct, head_of, open_muted, pick }
 import ../rules/cue { Cue }
 
 with test_tabs
 
 test "each job moves its singer as its card says, and tugs their friends" {
-  tab = open_tab("/")
+  tab = open_muted()
   expect tab.texts(css(".effect")) == ["↑ up 3", "↓ down 3", "→ right 3"]
   choose(tab, Cue { solo: :felix, fruitcake: :pip, let_go: :otto })
   expect tab.texts(css(".holder")) == ["Felix", "Pip", "Otto"]
@@ -15,7 +15,7 @@ test "each job moves its singer as its card says, and tugs their friends" {
 }
 
 test "a job can be moved, swapped for another, or taken back" {
-  tab = open_tab("/")
+  tab = open_muted()
   pick(tab, :kofi)
   pick(tab, :dot)
   expect tab.texts(css(".holder")) == ["Dot", "nobody", "nobody"]
@@ -29,7 +29,7 @@ test "a job can be moved, swapped for another, or taken back" {
 }
 
 test "the keyboard picks a singer too" {
-  tab = open_tab("/")
+  tab = open_muted()
   tab.press_in(role(:button, "Kofi"), "enter")
   expect head_of(tab, :kofi) == (790, 350)
   tab.press("space")
@@ -37,7 +37,7 @@ test "the keyboard picks a singer too" {
 }
 
 test "nobody can be moved during a verse, and the next starts where it left them" {
-  tab = open_tab("/")
+  tab = open_muted()
   conduct(tab, [Cue { solo: :kofi }])
   expect tab.texts(css(".lyrics")) == ["The goose came down at midwinter and breathed upon us all."]
   pick(tab, :dot)
@@ -51,7 +51,7 @@ test "nobody can be moved during a verse, and the next starts where it left them
 }
 
 test "a double click on the baton is one beat" {
-  tab = open_tab("/")
+  tab = open_muted()
   tab.double_click(css("#baton"))
   expect tab.texts(css("#baton")) == ["On to verse 2"]
   tab.double_click(css("#baton"))

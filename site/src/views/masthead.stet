@@ -3,6 +3,7 @@ import icons { Icon }
 import widgets/dialog
 import ../chalk/lettering { Squeaky }
 import ../concert
+import ../music/voices
 import ../scrapbook
 import ./album { Album }
 import ./booklet { Booklet }
@@ -29,6 +30,11 @@ pub view Masthead() {
         label="From the top"
         disabled={@is_at_start}
         on.click={ask_to_start_over()}
+      />
+      <Tool
+        icon={if voices.is_muted { icons.volume_x } else { icons.volume_2 }}
+        label={if voices.is_muted { "Unmute" } else { "Mute" }}
+        on.click={voices.toggle_mute()}
       />
     </div>
   </header>

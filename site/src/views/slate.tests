@@ -1,11 +1,11 @@
-import test_tabs { css, open_tab }
-import ../helpers { choose, conduct, head_of, place_of }
+import test_tabs { css }
+import ../helpers { choose, conduct, head_of, open_muted, place_of }
 import ../rules/cue { Cue }
 
 with test_tabs
 
 test "the slate opens with twelve singers, three old friendships and four pairs in earshot" {
-  tab = open_tab("/")
+  tab = open_muted()
   expect tab.count(css(".floater")) == 12 and tab.count(css(".tie")) == 3
   expect tab.count(css(".whisper-line")) == 4
   expect tab.attribute(css(".whisper-line[data-pair='iris otto']"), "d") == "M470 190L630 230"
@@ -16,7 +16,7 @@ test "a dotted line joins just the heads that are drawn within the circle's radi
   second: Cue,
 ) {
   set_time_limit(120s)
-  tab = open_tab("/")
+  tab = open_muted()
   conduct(tab, [first])
   tab.click("On to verse 2")
   choose(tab, second)
@@ -38,7 +38,7 @@ test "a dotted line joins just the heads that are drawn within the circle's radi
 }
 
 test "pointing at a singer circles them, and says who is in earshot" {
-  tab = open_tab("/")
+  tab = open_muted()
   expect tab.texts(css(".caption i")) == ["Can whisper to nobody."]
   tab.hover(css("[data-singer=otto] .singer"))
   expect place_of(tab, ".earshot") == (630, 230)
@@ -46,7 +46,7 @@ test "pointing at a singer circles them, and says who is in earshot" {
 }
 
 test "a new tie is chalked once its verse has been sung, and not before" {
-  tab = open_tab("/")
+  tab = open_muted()
   choose(tab, Cue { let_go: :barnaby })
   expect tab.count(css(".tie")) == 3
   tab.click("Sing verse 1")

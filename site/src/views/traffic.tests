@@ -1,5 +1,5 @@
-import test_tabs { BrowserTab, css, open_tab }
-import ../helpers { choose }
+import test_tabs { BrowserTab, css }
+import ../helpers { choose, open_muted }
 import ../rules/cast { Singer }
 import ../rules/cue { Cue }
 import ../rules/news { News }
@@ -11,7 +11,7 @@ fn thinking_of(tab: BrowserTab, news: News) -> List<Singer> {
 }
 
 test "news travels on the slate before a verse, and is over its hearers' heads after it" {
-  tab = open_tab("/")
+  tab = open_muted()
   expect thinking_of(tab, :knot) == [:otto] and tab.count(css(".courier")) == 2
   expect tab.attribute(css("[data-to=iris]"), "transform") == "translate(550 210)"
   expect tab.count(css("[data-to=gus] [data-news=knot]")) == 1
@@ -21,7 +21,7 @@ test "news travels on the slate before a verse, and is over its hearers' heads a
 }
 
 test "a heart foretells a reconciliation, which gives Barnaby something new to tell" {
-  tab = open_tab("/")
+  tab = open_muted()
   expect tab.count(css(".heart")) == 0
   choose(tab, Cue { let_go: :barnaby })
   expect Singer.all.filter(it => tab.count(css("[data-singer={it.name}] .heart")) == 1)
