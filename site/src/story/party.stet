@@ -90,7 +90,7 @@ pub table epilogue(rift: Rift) -> Str {
   :marrow    => "Gus leaves a marrow on the vicarage step. Cedric leaves a cardigan on Gus's."
   :fruitcake => "Maud and Dot bake next year's cake together. One person can lift it."
   :punch     => "Dot's new punch is called the Ferryman. The old one is doing well on the ferry."
-  :letter    => "Pip writes to the college again, and Felix takes it there himself. She starts in September."
+  :letter    => "Pip writes to accept her place, and Felix takes the letter there himself. She starts in September."
   :rota      => "Iris and Maud do the flowers together. There's always one orange gladiolus."
   :wedding   => "Felix and Noor are married in June. The goat eats the bouquet."
   :voyage    => "A postcard comes from Kofi and Noor, slightly pecked. The puffins are all well."

@@ -38,7 +38,11 @@ pub view Rules() {
     </dd>
     <dt>"Dotted lines"</dt>
     <dd>
-      "These join singers who can whisper. News crosses one line in a verse. A secret is told to anyone, a recipe only to cooks in aprons, and an apology or a proposal only to the one it's for."
+      "These join singers who can whisper. Point at someone to see how far that is: the other's nose has to be inside the circle."
+    </dd>
+    <dt>"Badges"</dt>
+    <dd>
+      "Over each head is the news that they know, for as long as it could mend something. News crosses one dotted line in a verse. A secret is told to anyone, a recipe only to cooks in aprons, and an apology or a proposal only to the one it's for."
     </dd>
     <dt>"Hearts"</dt>
     <dd>
