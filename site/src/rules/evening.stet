@@ -49,6 +49,7 @@ spec fn was_informed(whispers: [Whisper], mending: Mending) -> Bool {
 pub proof fn no_evening_mends_everything(evening: Evening) {
   claim any rift: Rift { not evening.is_mended(rift) }
 
+  // At least one of Noor's suitors goes without.
   prove not evening.is_mended(:wedding) or not evening.is_mended(:voyage)
 }
 
@@ -91,7 +92,7 @@ pub fn Evening.mended_in(self, verse: Int) -> List<Rift> {
 pub fn Evening.is_mended(self, rift: Rift) -> Bool { is_among(@mendings, rift) }
 
 // Whether the source of the rift's news is ready to tell it.
-pub fn Evening.is_open(self, rift: Rift) -> Bool {
+fn Evening.is_open(self, rift: Rift) -> Bool {
   first = rift.follows else return true
   @is_mended(first)
 }
