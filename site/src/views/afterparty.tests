@@ -52,6 +52,12 @@ test "all twelve can end on the chord" {
     Cue { solo: :otto, fruitcake: :winifred },
   ])
   expect tab.has_text(css(".harmony"), "All twelve are on C major")
+
+  // The bands lie along C, E and G in both octaves.
+  expect tab.count(css(".chord-note")) == 6
+  for y in [550, 470, 390, 270, 190, 110] {
+    expect tab.count(css(".chord-note[d='M116 {y}H1064']")) == 1
+  }
 }
 
 test "another evening puts everyone back" {

@@ -53,3 +53,10 @@ test "a new tie is chalked once its verse has been sung, and not before" {
   expect tab.attribute(css(".tie[data-pair='iris barnaby']"), "d")
     == "M390 166Q430 117 470 166Q430 108 390 166"
 }
+
+test "just the ties that are tugging are drawn taut" {
+  tab = open_muted()
+  choose(tab, Cue { solo: :felix, fruitcake: :noor, let_go: :otto })
+  expect tab.count(css(".taut")) == 2
+  expect tab.count(css(".taut[data-pair='cedric felix'], .taut[data-pair='noor maud']")) == 2
+}
