@@ -1,5 +1,6 @@
 import ./cue { Job }
-import ./pencil
+import ./model { Model }
+import ./rehearsals
 
 fn mended(cues: [Cue]) -> List<Rift> { perform(cues).mendings.map(it => it.rift) }
 
@@ -39,13 +40,8 @@ test "the draught changes sides with each verse" {
 }
 
 test "a very good evening mends seven" {
-  expect mended([
-    Cue { solo: :felix, fruitcake: :winifred, let_go: :otto },
-    Cue { solo: :cedric, fruitcake: :pip, let_go: :gus },
-    Cue { solo: :kofi, fruitcake: :gus, let_go: :barnaby },
-    Cue { solo: :maud, fruitcake: :iris, let_go: :pip },
-    Cue { solo: :felix, fruitcake: :pip, let_go: :barnaby },
-  ]) == [:knot, :duet, :marrow, :letter, :punch, :rota, :wedding]
+  expect mended(rehearsals.seven_mended)
+    == [:knot, :duet, :marrow, :letter, :punch, :rota, :wedding]
 }
 
 test "if both proposals reach Noor in one verse, she accepts Felix" {
@@ -60,94 +56,33 @@ test "if both proposals reach Noor in one verse, she accepts Felix" {
   expect mendings == [Mending { verse: 0, rift: :wedding }]
 }
 
-// The game written a second time, with a queue of singers and a set of who knows what.
-type Model {
-  order: List<Singer> = Singer.all,
-  pitches: Map<Singer, Int> = Map.of(Singer.all, singer => (singer, Int(singer.first_pitch))),
-  known: Set<(Singer, News)> = Set.of(News.all.map(news => (news.source, news))),
-  friends: List<(Singer, Singer)> = [(:otto, :gus), (:cedric, :felix), (:noor, :maud)],
-  mended: List<Rift> = [],
-}
-
-fn Model.column(self, singer: Singer) -> Int { @order.find(singer) else panic("a singer is lost") }
-
-fn Model.are_near(self, a: Singer, b: Singer) -> Bool {
-  across = F64(80 * (@column(a) - @column(b)))
-  down = F64(40 * (@pitches[a] - @pitches[b]))
-  a != b and (across * across + down * down).sqrt() <= 172.0
-}
-
-fn Model.shift(edit self, singer: Singer, direction: Int) {
-  @pitches[singer] += 3 * direction
-  for (a, b) in @friends {
-    if a == singer { @pitches[b] += direction }
-    if b == singer { @pitches[a] += direction }
-  }
-}
-
-fn Model.move(edit self, cue: Cue, drift: Int) {
-  if cue.solo is some(singer) { @shift(singer, 1) }
-  if cue.fruitcake is some(singer) { @shift(singer, -1) }
-  for singer in Singer.all { @pitches[singer] = @pitches[singer].clamp(0, 12) }
-  if cue.let_go is some(singer) {
-    from = @column(singer)
-    @order.remove(from)
-    @order.insert((from + drift).clamp(0, 11), singer)
-  }
-}
-
-fn Model.talk(edit self) {
-  before = copy self
-  for rift in Rift.all {
-    if rift.follows is some(first) and not before.mended.has(first) { continue }
-    for listener in Singer.all {
-      is_told = Singer.all.any(it => before.known.has((it, rift.news)) and @are_near(it, listener))
-      if is_told and rift.news.is_for(listener) { @known.add((listener, rift.news)) }
-    }
-
-    is_willing = match rift {
-      :knot => not before.known.has((:winifred, :knot))
-      :fruitcake => @known.has((:dot, :tea))
-      :wedding => not @mended.has(:voyage)
-      :voyage => not @mended.has(:wedding)
-      else => true
-    }
-
-    is_ready = @known.has((rift.hearer, rift.news)) and @are_near(rift.hearer, rift.other)
-    if is_willing and is_ready and not @mended.has(rift) {
-      @mended.push(rift)
-      @friends.push((rift.hearer, rift.other))
-    }
-  }
-}
-
 fn expect_to_match_model(cues: [Cue]) {
-  var evening = Evening(), model = Model {}
-  for verse, cue in cues {
+  var evening = Evening(), plain = Model {}
+  for cue in cues {
     evening.sing(cue)
-    model.move(cue, [3, -3, 3, -3, 3][verse])
-    model.talk()
-    expect evening.mendings.map(it => it.rift) == model.mended
+    plain.sing(cue)
+    expect evening.mendings.map(it => it.rift) == plain.mended
     for singer in Singer.all {
       spot = evening.formation().spot(singer)
-      expect spot.column == model.column(singer) and spot.pitch == model.pitches[singer]
-      expect News.all.all(news => evening.knows(singer, news) == model.known.has((singer, news)))
+      expect spot.column == plain.column(singer) and spot.pitch == plain.pitches[singer]
+      expect News.all.all(news => evening.knows(singer, news) == plain.knows(singer, news))
     }
   }
 }
 
 test "any evening agrees with the plain model" (cues: [Cue; 5]) { expect_to_match_model(cues) }
 
-// Cues that are drawn at random seldom get far into a story.
-test "so does an evening that strays from a pencil note" (
-  rift: Rift,
-  verse: u8,
-  job: Job,
-  singer: Singer,
-) {
-  var cues = pencil.cues_for(rift)
-  cues.grow_by(verse_count - cues.size, Cue {})
-  at = Int(verse) % verse_count
-  cues[at] = cues[at].toggled(job, singer)
-  expect_to_match_model(cues)
+test "so does every evening that's one job away from an eventful one" {
+  for cues in rehearsals.eventful {
+    expect_to_match_model(cues)
+    for verse in 0..verse_count {
+      for job in Job.all {
+        for singer in Singer.all {
+          var strayed = copy cues
+          strayed[verse] = cues[verse].toggled(job, singer)
+          expect_to_match_model(strayed)
+        }
+      }
+    }
+  }
 }

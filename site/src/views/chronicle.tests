@@ -2,6 +2,7 @@ import test_tabs { css }
 import ../helpers { choose, conduct, open_muted }
 import ../rules/cue { Cue }
 import ../rules/pencil
+import ../rules/rehearsals
 
 with test_tabs
 
@@ -38,13 +39,7 @@ test "every scene can be reached by clicking" {
 
 test "when both suitors ask in the same verse, Kofi is let down" {
   tab = open_muted()
-  conduct(tab, [
-    Cue { solo: :felix, fruitcake: :barnaby, let_go: :otto },
-    Cue { solo: :otto, fruitcake: :gus, let_go: :iris },
-    Cue { solo: :noor, let_go: :felix },
-    Cue { solo: :felix, fruitcake: :maud, let_go: :dot },
-    Cue { solo: :kofi, let_go: :noor },
-  ])
+  conduct(tab, rehearsals.two_proposals)
   titles = tab.texts(css(".scene h3"))
   expect titles.has("Special Delivery") and not titles.has("The Puffin Boat")
   expect tab.texts(css(".mishap"))
