@@ -28,6 +28,26 @@ pub type Evening {
   }
   // Noor never accepts both proposals.
   claim not has_both_proposals(@mendings)
+  claim is_each_mended_once(@mendings)
+  // Nothing that's been sung, whispered or mended is ever taken back.
+  claim every method { @carries_on_from(old self) }
+
+// Whether this evening begins with all that happened in the earlier one.
+pub spec fn Evening.carries_on_from(self, earlier: Evening) -> Bool {
+  begins_with(@formations, earlier.formations)
+    and begins_with(@whispers, earlier.whispers)
+    and begins_with(@mendings, earlier.mendings)
+}
+
+spec fn begins_with<T: Equal>(items: [T], start: [T]) -> Bool {
+  start.size <= items.size and items[..start.size] == start
+}
+
+spec fn is_each_mended_once(mendings: [Mending]) -> Bool {
+  every later in 0..mendings.size {
+    every earlier in 0..later { mendings[earlier].rift != mendings[later].rift }
+  }
+}
 
 spec fn were_near(formations: [Formation], verse: Int, a: Singer, b: Singer) -> Bool {
   0 <= verse < formations.size and formations[verse].can_talk(a, b)
@@ -139,8 +159,9 @@ pub fn Evening.sing(edit self, cue: Cue) {
 // If both proposals reach Noor at once, the postman's is delivered first, as it's listed first.
 fn reconcile(edit mendings: List<Mending>, verse: Int, formation: Formation, whispers: [Whisper]) {
   proved require every it in whispers { it.verse <= verse }
-  proved require not has_both_proposals(mendings)
-  claim not has_both_proposals(mendings)
+  proved require not has_both_proposals(mendings) and is_each_mended_once(mendings)
+  claim not has_both_proposals(mendings) and is_each_mended_once(mendings)
+  claim begins_with(mendings, old mendings)
   claim every it in mendings {
     (old mendings).has(it)
       or (it.verse == verse
