@@ -3,7 +3,7 @@
 import ./cast { Singer, Tie, old_friends }
 import ./cue { Cue }
 import ./formation { Draught, Formation }
-import ./gossip { Whisper, can_hear, knows, spread }
+import ./gossip { Whisper, can_hear, has_one_teller_each, knows, spread }
 import ./news { News }
 import ./rifts { Rift }
 
@@ -22,6 +22,11 @@ pub type Evening {
     were_near(@formations, it.verse, it.teller, it.listener)
       and had_heard(@whispers, it.verse - 1, it.teller, it.news)
   }
+  // Whoever was told something may be told it, and hadn't had it in an earlier verse.
+  claim every it in @whispers {
+    it.news.is_for(it.listener) and not had_heard(@whispers, it.verse - 1, it.listener, it.news)
+  }
+  claim has_one_teller_each(@whispers)
   // Whoever made it up was in earshot, and had heard the news that moved them to.
   claim every it in @mendings {
     were_near(@formations, it.verse, it.rift.hearer, it.rift.other) and was_informed(@whispers, it)
@@ -64,6 +69,23 @@ spec fn was_informed(whispers: [Whisper], mending: Mending) -> Bool {
   (verse, rift) = (mending.verse, mending.rift)
   had_heard(whispers, verse, rift.hearer, rift.news)
     and (rift.need != :both or had_heard(whispers, verse, rift.other, rift.news))
+    and (rift.need != :first_hand or had_it_from_source(whispers, verse, rift.hearer, rift.news))
+}
+
+spec fn had_it_from_source(whispers: [Whisper], verse: Int, singer: Singer, news: News) -> Bool {
+  any it in whispers {
+    it.listener == singer and it.news == news and it.verse <= verse and it.teller == news.source
+  }
+}
+
+// This names the two of them, so that it can't be undone by a slip in the table of rifts.
+pub proof fn otto_is_forgiven_only_if_he_owns_up(evening: Evening) {
+  require evening.is_mended(:knot)
+
+  claim any it in evening.whispers { it.news == :knot and it.listener == :winifred }
+  claim every it in evening.whispers {
+    if it.news == :knot and it.listener == :winifred { it.teller == :otto }
+  }
 }
 
 pub proof fn no_evening_mends_everything(evening: Evening) {

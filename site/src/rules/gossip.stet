@@ -28,6 +28,8 @@ pub fn spread(
       and not knows(earlier, it.listener, it.news)
   }
 
+  claim has_one_teller_each(result)
+
   // Wherever it can pass, it does.
   claim every news in topics {
     every listener: Singer {
@@ -41,6 +43,15 @@ pub fn spread(
     teller = try teller_for(listener, news, formation, earlier)
     some(Whisper { verse, news, teller, listener })
   }))
+}
+
+// Nobody has the same news from two people.
+pub spec fn has_one_teller_each(whispers: [Whisper]) -> Bool {
+  every a in whispers {
+    every b in whispers {
+      if a.listener == b.listener and a.news == b.news { a.teller == b.teller }
+    }
+  }
 }
 
 pub spec fn can_hear(
