@@ -27,6 +27,8 @@ pub type Evening {
     it.news.is_for(it.listener) and not had_heard(@whispers, it.verse - 1, it.listener, it.news)
   }
   claim has_one_teller_each(@whispers)
+  // News that waits for a reconciliation was only whispered in the verses after it.
+  claim every it in @whispers { has_waited(@mendings, it) }
   // Whoever made it up was in earshot, and had heard the news that moved them to.
   claim every it in @mendings {
     were_near(@formations, it.verse, it.rift.hearer, it.rift.other) and was_informed(@whispers, it)
@@ -65,6 +67,18 @@ spec fn had_heard(whispers: [Whisper], verse: Int, singer: Singer, news: News) -
   }
 }
 
+spec fn has_waited(mendings: [Mending], whisper: Whisper) -> Bool {
+  every rift: Rift {
+    if rift.news == whisper.news and rift.follows is some(first) {
+      was_mended_before(mendings, whisper.verse, first)
+    }
+  }
+}
+
+spec fn was_mended_before(mendings: [Mending], verse: Int, rift: Rift) -> Bool {
+  any it in mendings { it.rift == rift and it.verse < verse }
+}
+
 spec fn was_informed(whispers: [Whisper], mending: Mending) -> Bool {
   (verse, rift) = (mending.verse, mending.rift)
   had_heard(whispers, verse, rift.hearer, rift.news)
@@ -85,6 +99,12 @@ pub proof fn otto_is_forgiven_only_if_he_owns_up(evening: Evening) {
   claim any it in evening.whispers { it.news == :knot and it.listener == :winifred }
   claim every it in evening.whispers {
     if it.news == :knot and it.listener == :winifred { it.teller == :otto }
+  }
+}
+
+pub proof fn a_rift_is_mended_only_after_its_forerunner(evening: Evening) {
+  claim every it in evening.mendings {
+    if it.rift.follows is some(first) { was_mended_before(evening.mendings, it.verse, first) }
   }
 }
 
@@ -140,6 +160,11 @@ fn Evening.is_open(self, rift: Rift) -> Bool {
 }
 
 pub fn Evening.topics(self) -> List<News> {
+  // All the news goes round, apart from what's still waiting for its reconciliation.
+  claim every rift: Rift {
+    result.has(rift.news) == not (rift.follows is some(first) and not @is_mended(first))
+  }
+
   Rift.all.filter(rift => @is_open(rift)).map(rift => rift.news)
 }
 

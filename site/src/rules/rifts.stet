@@ -25,6 +25,9 @@ claim every rift: Rift {
   if rift.follows is some(first) { first.involves(rift.news.source) }
 }
 
+// Each piece of news belongs to one rift, so no second rift can set it going early.
+claim every news: News { Rift.all.count(rift => rift.news == news) == 1 }
+
 pub fn Rift.involves(self, singer: Singer) -> Bool { singer == @hearer or singer == @other }
 
 pub fn Rift.tie(self) -> Tie { Tie { one: @hearer, other: @other } }
