@@ -119,10 +119,18 @@ pub fn Evening.new() -> Evening { Evening { formations: [], whispers: [], mendin
 
 pub fn perform(cues: [Cue]) -> Evening {
   require cues.size <= verse_count
+  claim never panics
 
   var evening = Evening()
   for cue in cues { evening.sing(cue) }
   evening
+}
+
+// The page keeps only the cues, and performs them afresh whenever one is added.
+pub proof fn another_cue_changes_nothing_earlier(cues: [Cue]) {
+  require 1 <= cues.size <= verse_count
+
+  claim perform(cues).carries_on_from(perform(cues[..cues.size - 1]))
 }
 
 // The hall's two doors are opened in turn.
