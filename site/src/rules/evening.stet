@@ -31,7 +31,17 @@ pub type Evening {
   claim every it in @whispers { has_waited(@mendings, it) }
   // Whoever made it up was in earshot, and had heard the news that moved them to.
   claim every it in @mendings {
-    were_near(@formations, it.verse, it.rift.hearer, it.rift.other) and was_informed(@whispers, it)
+    were_near(@formations, it.verse, it.rift.hearer, it.rift.other)
+      and was_informed(@whispers, it.verse, it.rift)
+  }
+  // Whoever met with their news made it up, unless Noor was spoken for.
+  claim every verse in 0..@formations.size {
+    every rift: Rift {
+      if @formations[verse].can_talk(rift.hearer, rift.other)
+          and was_informed(@whispers, verse, rift) {
+        is_settled(@mendings, rift)
+      }
+    }
   }
   // Noor never accepts both proposals.
   claim not has_both_proposals(@mendings)
@@ -79,8 +89,7 @@ spec fn was_mended_before(mendings: [Mending], verse: Int, rift: Rift) -> Bool {
   any it in mendings { it.rift == rift and it.verse < verse }
 }
 
-spec fn was_informed(whispers: [Whisper], mending: Mending) -> Bool {
-  (verse, rift) = (mending.verse, mending.rift)
+spec fn was_informed(whispers: [Whisper], verse: Int, rift: Rift) -> Bool {
   had_heard(whispers, verse, rift.hearer, rift.news)
     and (rift.need != :both or had_heard(whispers, verse, rift.other, rift.news))
     and (rift.need != :first_hand or had_it_from_source(whispers, verse, rift.hearer, rift.news))
@@ -206,7 +215,7 @@ pub fn Evening.sing(edit self, cue: Cue) {
   verse = @verses_sung()
   formation = @preview(cue)
   @whispers += spread(verse, formation, @topics(), @whispers)
-  prove every it in @mendings { was_informed(@whispers, it) }
+  prove every it in @mendings { was_informed(@whispers, it.verse, it.rift) }
   reconcile(edit @mendings, verse, formation, @whispers)
   @formations.push(formation)
 }
@@ -221,7 +230,7 @@ fn reconcile(edit mendings: List<Mending>, verse: Int, formation: Formation, whi
     (old mendings).has(it)
       or (it.verse == verse
         and formation.can_talk(it.rift.hearer, it.rift.other)
-        and was_informed(whispers, it))
+        and was_informed(whispers, it.verse, it.rift))
   }
 
   claim every rift: Rift {

@@ -27,6 +27,7 @@ pub fn standing_of(rift: Rift, evening: Evening) -> Standing {
   claim never panics except ["deep recursion"]
   claim (result == :mended) == evening.is_mended(rift)
   claim result.is_lost() == is_hopeless(rift, evening)
+  claim is_true_of(result, rift, evening)
 
   if evening.is_mended(rift) { return :mended }
   if rift.rival() is some(rival) and evening.is_mended(rival) { return :forestalled(rival) }
@@ -41,6 +42,48 @@ pub fn standing_of(rift: Rift, evening: Evening) -> Standing {
 
   hearers: List<Singer> = if rift.need == :both { [rift.hearer, rift.other] } else { [rift.hearer] }
   :unheard(hearers.filter(singer => not evening.knows(singer, rift.news)))
+}
+
+// What a reader of the programme takes each standing to mean.
+spec fn is_true_of(standing: Standing, rift: Rift, evening: Evening) -> Bool {
+  match standing {
+    :mended => evening.is_mended(rift)
+    :waiting(first) | :stranded(first) => rift.follows == first and not evening.is_mended(first)
+    :unheard(singers) => not singers.is_empty()
+      and evening.topics().has(rift.news)
+      and every it: Singer { singers.has(it) == is_still_to_hear(it, rift, evening) }
+    :apart => not evening.formation().can_talk(rift.hearer, rift.other)
+      and every it: Singer { not is_still_to_hear(it, rift, evening) }
+    :spoiled(teller) => rift.need == :first_hand
+      and teller != rift.news.source
+      and any it in evening.whispers {
+        it.news == rift.news and it.listener == rift.hearer and it.teller == teller
+      }
+    :forestalled(rival) =>
+      rival != rift and rival.hearer == rift.hearer and evening.is_mended(rival)
+  }
+}
+
+spec fn is_still_to_hear(singer: Singer, rift: Rift, evening: Evening) -> Bool {
+  (singer == rift.hearer or (singer == rift.other and rift.need == :both))
+    and not evening.knows(singer, rift.news)
+}
+
+// "The news has arrived. Now bring the two of them together" is advice that always works.
+pub proof fn a_pair_who_are_apart_need_only_meet(rift: Rift, now: Evening, later: Evening) {
+  require standing_of(rift, now) == :apart and later.carries_on_from(now)
+  require later.formation().can_talk(rift.hearer, rift.other)
+
+  claim later.is_mended(rift)
+
+  a_proposal_is_answered_at_once(rift, now)
+  prove rift.is_informed(later.whispers)
+}
+
+proof fn a_proposal_is_answered_at_once(rift: Rift, evening: Evening) {
+  claim if rift.rival() is some(rival) and rift.is_informed(evening.whispers) {
+    evening.is_mended(rift) or evening.is_mended(rival)
+  }
 }
 
 // Noor has accepted the other suitor, or the forerunner is past hope, or gossip got there first.
