@@ -185,10 +185,24 @@ pub fn Evening.topics(self) -> List<News> {
   Rift.all.filter(rift => @is_open(rift)).map(rift => rift.news)
 }
 
-pub fn Evening.ties(self) -> List<Tie> { old_friends + @mendings.map(it => it.rift.tie()) }
+pub fn Evening.ties(self) -> List<Tie> {
+  // Two singers are tied just if they came as friends, or have made it up tonight.
+  claim every tie: Tie {
+    result.has(tie)
+      == (old_friends.has(tie)
+        or any it in @mendings { tie.one == it.rift.hearer and tie.other == it.rift.other })
+  }
+
+  old_friends + @mendings.map(it => it.rift.tie())
+}
 
 // Where this cue would leave the choir. It's what the slate shows while the conductor decides.
 pub fn Evening.preview(self, cue: Cue) -> Formation {
+  // Each verse starts where the last one ended, and the first, third and fifth blow to the right.
+  spec start = if @formations.is_empty() { Formation() } else { @formations[@formations.size - 1] }
+  spec draught = if @formations.size is 0 | 2 | 4 { Draught.rightward } else { Draught.leftward }
+  claim result == start.moved(cue, @ties(), draught)
+
   @formation().moved(cue, @ties(), draught_in(@verses_sung()))
 }
 

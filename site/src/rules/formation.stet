@@ -60,12 +60,51 @@ fn Formation.huddle_around(self, singer: Singer) -> List<Singer> {
 }
 
 pub fn Formation.moved(self, cue: Cue, ties: [Tie], draught: Draught) -> Formation {
+  // The solo lifts and the fruitcake sinks, as far as the ceiling and the floor allow.
+  claim every singer: Singer {
+    rise = steps_pulled(singer, cue.solo, ties) - steps_pulled(singer, cue.fruitcake, ties)
+    result.spot(singer).pitch == min(max(@spot(singer).pitch + rise, 0), 12)
+  }
+
+  // Whoever is let go drifts three places, or to the wall, and the others keep their order.
+  claim if cue.let_go is some(drifter) {
+    drift = if draught == :rightward { 3 } else { -3 }
+    result.spot(drifter).column == min(max(@spot(drifter).column + drift, 0), 11)
+  }
+
+  claim every a: Singer {
+    every b: Singer {
+      if cue.let_go != a and cue.let_go != b and @spot(a).column < @spot(b).column {
+        result.spot(a).column < result.spot(b).column
+      }
+    }
+  }
+
+  // No tangle of friendships can cancel a job, or turn it the wrong way.
+  claim if cue.solo is some(it) { result.spot(it).pitch >= min(@spot(it).pitch + 2, 12) }
+  claim if cue.fruitcake is some(it) { result.spot(it).pitch <= max(@spot(it).pitch - 2, 0) }
+
+  // The rest of the choir shuffles sideways by a place at most, and only if somebody is let go.
+  claim every it: Singer {
+    shuffle = (result.spot(it).column - @spot(it).column).abs()
+    if cue.let_go is some(drifter) { it == drifter or shuffle <= 1 } else { shuffle == 0 }
+  }
+
   Formation {
     spots: Singer.all.map(singer => Spot {
       column: @column_after(singer, cue.let_go, draught),
       pitch: @pitch_after(singer, cue, ties),
     }),
   }
+}
+
+// The rule as the page's "How to play" gives it. It shares no code or constant with `pull`.
+spec fn steps_pulled(singer: Singer, holder: Singer?, ties: [Tie]) -> Int {
+  is_friend = any tie in ties {
+    (tie.one == singer and holder == tie.other) or (tie.other == singer and holder == tie.one)
+  }
+
+  if holder == singer { 3 } else if is_friend { 1 } else { 0 }
 }
 
 fn Formation.pitch_after(self, singer: Singer, cue: Cue, ties: [Tie]) -> Pitch {
