@@ -1,6 +1,8 @@
-import test_tabs { css }
+import test_tabs { BrowserTab, css }
 import ../helpers { choose, conduct, head_of, open_muted, place_of }
 import ../rules/cue { Cue }
+import ../rules/rehearsals
+import ../walk { Account, Step, Steps }
 
 with test_tabs
 
@@ -22,6 +24,34 @@ test "a dotted line joins just the heads that are drawn within the circle's radi
   choose(tab, second)
 
   radius = (tab.attribute(css(".earshot"), "r") else "").to_int() else panic("there's no circle")
+  expect_lines_to_join_near_heads(tab, radius)
+}
+
+test "so it does in every verse, at the party, and all the way back" {
+  steps = walk.through(rehearsals.seven_mended) + [Step.reload] + [Step.go_back; 5]
+  walk.check_each([], steps, expect_true_slate)
+}
+
+type VersesSung = Int where 0 <= it <= 5
+
+test "so it does wherever the conductor wanders" (cues: [Cue; 5], sung: VersesSung, steps: Steps) {
+  set_time_limit(120s)
+  walk.check_each(cues[..sung], steps, expect_true_slate)
+}
+
+fn expect_true_slate(tab: BrowserTab, account: Account) {
+  plain = account.on_slate()
+  for singer in Singer.all {
+    expect head_of(tab, singer)
+      == (150 + 80 * plain.column(singer), 550 - 40 * plain.pitches[singer])
+  }
+
+  // At the party, the last chord is chalked in place of the circle.
+  expect tab.count(css(".earshot[r='172']")) == if account.is_party() { 0 } else { 1 }
+  expect_lines_to_join_near_heads(tab, 172)
+}
+
+fn expect_lines_to_join_near_heads(tab: BrowserTab, radius: Int) {
   heads = Singer.all.map(singer => head_of(tab, singer))
   var pairs = 0
   for i, (x, y) in heads {
