@@ -8,6 +8,7 @@ import ./rules/model { Model }
 
 pub type Step = give(Cue) | beat | go_back | start_again | reload
 pub type Steps = List<Step> where it.size <= 6
+pub type VersesSung = Int where 0 <= it <= 5
 
 pub data Account { sung: List<Cue> = [], draft: Cue = Cue {}, is_listening: Bool = false }
 

@@ -37,6 +37,28 @@ table pair_in(rift: Rift) -> (Singer, Singer) {
   :voyage    => (:kofi, :noor)
 }
 
+// A rift's news, and who has to hear it.
+table errand(rift: Rift) -> (News, List<Singer>) {
+  :duet => (:sorry, [:iris])
+  :knot => (:knot, [:winifred])
+  :marrow => (:goat, [:gus])
+  :fruitcake => (:tea, [:maud, :dot])
+  :punch => (:wassail, [:kofi])
+  :letter => (:clock, [:pip])
+  :rota => (:leeks, [:maud])
+  :wedding => (:ring, [:noor])
+  :voyage => (:boat, [:noor])
+}
+
+pub table forerunner(rift: Rift) -> Rift? {
+  :punch => :duet
+  :letter => :knot
+  :rota => :marrow
+  :wedding => :letter
+  :voyage => :punch
+  else => none
+}
+
 pub data Model {
   verses_sung: Int = 0,
   order: List<Singer> = opening.map(it => it.0),
@@ -44,6 +66,8 @@ pub data Model {
   known: Set<(Singer, News)> = Set.of(sources),
   friends: List<(Singer, Singer)> = [(:otto, :gus), (:cedric, :felix), (:noor, :maud)],
   mended: List<Rift> = [],
+  // Who told Winifred about the knot, if it wasn't Otto.
+  telltale: Singer? = none,
 }
 
 pub fn Model.sing(edit self, cue: Cue) {
@@ -64,6 +88,10 @@ pub fn Model.sing(edit self, cue: Cue) {
       @mended.push(rift)
       @friends.push((a, b))
     }
+  }
+
+  if @knows(:winifred, :knot) and not before.knows(:winifred, :knot) and not @mended.has(:knot) {
+    @telltale = Singer.all.first_where(it => before.knows(it, :knot) and @are_near(it, :winifred))
   }
 
   @verses_sung += 1
@@ -101,27 +129,21 @@ fn Model.move(edit self, cue: Cue, drift: Int) {
 }
 
 fn Model.is_held_back(self, news: News) -> Bool {
-  match news {
-    :wassail => not @mended.has(:duet)
-    :clock => not @mended.has(:knot)
-    :leeks => not @mended.has(:marrow)
-    :ring => not @mended.has(:letter)
-    :boat => not @mended.has(:punch)
-    :sorry | :knot | :goat | :tea => false
-  }
+  Rift.all.any(it => errand(it).0 == news and forerunner(it) is some(first) and not @mended.has(first))
 }
 
 // Whether the pair would make it up if they met, after the whispers that followed `before`.
 fn Model.is_willing(self, rift: Rift, before: Model) -> Bool {
-  match rift {
-    :duet => @knows(:iris, :sorry)
-    :knot => @knows(:winifred, :knot) and not before.knows(:winifred, :knot)
-    :marrow => @knows(:gus, :goat)
-    :fruitcake => @knows(:maud, :tea) and @knows(:dot, :tea)
-    :punch => @knows(:kofi, :wassail)
-    :letter => @knows(:pip, :clock)
-    :rota => @knows(:maud, :leeks)
-    :wedding => @knows(:noor, :ring) and not before.knows(:noor, :boat)
-    :voyage => @knows(:noor, :boat) and not @knows(:noor, :ring)
+  @uninformed(rift).is_empty() and match rift {
+    :knot => not before.knows(:winifred, :knot)
+    :wedding => not before.knows(:noor, :boat)
+    :voyage => not @knows(:noor, :ring)
+    else => true
   }
+}
+
+// Those who have still to hear the rift's news.
+pub fn Model.uninformed(self, rift: Rift) -> List<Singer> {
+  (news, hearers) = errand(rift)
+  hearers.filter(it => not @knows(it, news))
 }

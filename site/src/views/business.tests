@@ -1,7 +1,10 @@
 import test_tabs { BrowserTab, css }
 import ../helpers { choose, conduct, open_muted }
 import ../rules/cue { Cue }
+import ../rules/model { Model, forerunner }
 import ../rules/pencil
+import ../rules/rehearsals
+import ../walk { Account, Steps, VersesSung }
 
 with test_tabs
 
@@ -76,4 +79,72 @@ test "opening a rift lights up its singers and its news" {
   expect tab.count(css("[data-singer=noor] .sought")) == 1
   tab.click(css("li[data-rift=marrow] .summary"))
   expect tab.count(css(".spotlight, .sought, .grievance")) == 0
+}
+
+test "every rift's line is right all through an eventful evening" {
+  walk.check_each([], walk.through(each(rehearsals.eventful)), expect_true_programme)
+}
+
+test "and wherever the conductor wanders from one" (
+  which: u8,
+  sung: VersesSung,
+  next: Cue,
+  steps: Steps,
+) {
+  set_time_limit(120s)
+  cues = rehearsals.eventful[Int(which) % rehearsals.eventful.size]
+  walk.check_each(cues[..sung], walk.through([next]) + steps, expect_true_programme)
+}
+
+fn expect_true_programme(tab: BrowserTab, account: Account) {
+  if not account.is_choosing() { tab.click("Unfinished business") }
+  (now, on_slate) = (account.so_far(), account.on_slate())
+  lines = tab.texts(css(".standing"))
+  expect lines.map(without_errand) == Rift.all.map(rift => line_for(rift, now, on_slate))
+  expect tab.texts(css(".lost .title"))
+    == Rift.all.filter(it => is_lost(it, now)).map(it => Text(quarrels.title(it)))
+}
+
+// What follows "must hear" is the same all evening.
+fn without_errand(line: Text) -> Text {
+  (start, rest) = line.cut_text(" must hear ")
+  if rest is none { line } else { "{start} must hear…" }
+}
+
+fn line_for(rift: Rift, now: Model, on_slate: Model) -> Text {
+  if now.mended.has(rift) { return "♥ Mended." }
+  if on_slate.mended.has(rift) { return "♥ They'll make it up if you sing now." }
+  if why_too_late(rift, now) is some(reason) { return "Too late. {reason}" }
+  if rift == :knot and on_slate.telltale is some(teller) {
+    return "Careful! If you sing now, Winifred will hear it from {teller.label}."
+  }
+
+  if forerunner(rift) is some(first) and not now.mended.has(first) {
+    title = quarrels.title(first)
+    return if is_lost(first, now) {
+      "Not tonight. It needed {title}."
+    } else {
+      "Not until {title} is mended."
+    }
+  }
+
+  hearers = now.uninformed(rift)
+  if hearers.is_empty() {
+    return "The news has arrived. Now bring the two of them together."
+  }
+
+  "{hearers.map(it => it.label).join(" and ")} must hear…"
+}
+
+fn why_too_late(rift: Rift, now: Model) -> Text? {
+  match rift {
+    :knot => now.telltale.map(teller => "Winifred heard it from {teller.label}.")
+    :wedding if now.mended.has(:voyage) => "Noor has said yes to Kofi."
+    :voyage if now.mended.has(:wedding) => "Noor has said yes to Felix."
+    else => none
+  }
+}
+
+fn is_lost(rift: Rift, now: Model) -> Bool {
+  why_too_late(rift, now) is not none or (forerunner(rift) is some(first) and is_lost(first, now))
 }

@@ -2,7 +2,7 @@ import test_tabs { BrowserTab, css }
 import ../helpers { choose, conduct, head_of, open_muted, place_of }
 import ../rules/cue { Cue }
 import ../rules/rehearsals
-import ../walk { Account, Step, Steps }
+import ../walk { Account, Step, Steps, VersesSung }
 
 with test_tabs
 
@@ -31,8 +31,6 @@ test "so it does in every verse, at the party, and all the way back" {
   steps = walk.through(rehearsals.seven_mended) + [Step.reload] + [Step.go_back; 5]
   walk.check_each([], steps, expect_true_slate)
 }
-
-type VersesSung = Int where 0 <= it <= 5
 
 test "so it does wherever the conductor wanders" (cues: [Cue; 5], sung: VersesSung, steps: Steps) {
   set_time_limit(120s)
