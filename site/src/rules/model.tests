@@ -25,7 +25,7 @@ table may_hear(news: News, listener: Singer) -> Bool {
   _                                  | _     => false
 }
 
-table pair_in(rift: Rift) -> (Singer, Singer) {
+pub table pair_in(rift: Rift) -> (Singer, Singer) {
   :duet      => (:barnaby, :iris)
   :knot      => (:otto, :winifred)
   :marrow    => (:cedric, :gus)

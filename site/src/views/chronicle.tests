@@ -1,8 +1,10 @@
-import test_tabs { css }
+import test_tabs { BrowserTab, css }
 import ../helpers { choose, conduct, open_muted }
 import ../rules/cue { Cue }
+import ../rules/model { pair_in }
 import ../rules/pencil
 import ../rules/rehearsals
+import ../walk
 
 with test_tabs
 
@@ -44,4 +46,28 @@ test "when both suitors ask in the same verse, Kofi is let down" {
   expect titles.has("Special Delivery") and not titles.has("The Puffin Boat")
   expect tab.texts(css(".mishap"))
     == ["Noor tells Kofi, as gently as helium allows, that Felix asked first."]
+}
+
+test "every whisper and scene that a verse tells of is along a dotted line on the slate" {
+  walk.check_each([], walk.through(each(rehearsals.eventful)), (tab, account) => {
+    if not account.is_listening { return }
+    chapter = "[data-verse='{account.sung.size}']"
+    for sentence in tab.texts(css("{chapter} .told")) {
+      (tellers, some(listeners)) = sentence.cut_text(" tells ") else panic("nobody is told")
+      [teller] = named_in(tellers) else panic("it has no one teller")
+      expect named_in(listeners).all(listener => are_joined(tab, teller, listener))
+    }
+
+    titles = tab.texts(css("{chapter} h3"))
+    for rift in Rift.all.filter(it => titles.has(quarrels.title(it))) {
+      (one, other) = pair_in(rift)
+      expect are_joined(tab, one, other)
+    }
+  })
+}
+
+fn named_in(words: Str) -> List<Singer> { Singer.all.filter(it => words.contains(it.label)) }
+
+fn are_joined(tab: BrowserTab, a: Singer, b: Singer) -> Bool {
+  a != b and tab.count(css(".whisper-line[data-pair~={a.name}][data-pair~={b.name}]")) == 1
 }

@@ -1,4 +1,4 @@
-import test_tabs { BrowserTab, css }
+import test_tabs { BoundingBox, BrowserTab, css }
 import ../helpers { choose, conduct, head_of, open_muted, place_of }
 import ../rules/cue { Cue }
 import ../rules/rehearsals
@@ -64,6 +64,35 @@ fn expect_lines_to_join_near_heads(tab: BrowserTab, radius: Int) {
 
   expect tab.count(css(".whisper-line")) == pairs
 }
+
+// The tests above read attributes, so they'd miss a style or a drawing that shifted a head.
+test "a real browser paints the heads and the dotted lines where their attributes say" {
+  set_time_limit(120s)
+  tab = open_muted()
+  tab.set_reduced_motion(true)
+  tab.hover(css("[data-singer=otto] .singer"))
+
+  // Otto's circle gives the origin and the scale.
+  circle = tab.bounding_box(css(".earshot"))
+  for singer in Singer.all {
+    head = tab.bounding_box(css("[data-singer={singer.name}] .head"))
+    (x, y) = head_of(tab, singer)
+    expect offset_from(circle, head) == (x - 630, y - 230)
+  }
+
+  expect offset_from(circle, tab.bounding_box(css(".whisper-line[data-pair='iris otto']")))
+    == (-80, -20)
+}
+
+// From the middle of the circle of earshot to the middle of a shape, in the drawing's units.
+fn offset_from(circle: BoundingBox, shape: BoundingBox) -> (Int, Int) {
+  scale = 2.0 * 172.0 / circle.width
+  across = (shape.x + shape.width / 2.0 - circle.x - circle.width / 2.0) * scale
+  down = (shape.y + shape.height / 2.0 - circle.y - circle.height / 2.0) * scale
+  (nearest(across), nearest(down))
+}
+
+fn nearest(length: F64) -> Int { length.round().to_int() else panic("the circle has no size") }
 
 test "pointing at a singer circles them, and says who is in earshot" {
   tab = open_muted()
