@@ -111,6 +111,17 @@ pub proof fn otto_is_forgiven_only_if_he_owns_up(evening: Evening) {
   }
 }
 
+// This doesn't call `is_for`, which the claim on Evening shares with the code.
+pub proof fn news_stays_with_those_it_is_for(evening: Evening) {
+  claim every it in evening.whispers {
+    match it.news.kind {
+      :secret => true
+      :recipe => it.teller.is_cook and it.listener.is_cook
+      :apology(to) | :proposal(to) => it.teller == it.news.source and it.listener == to
+    }
+  }
+}
+
 pub proof fn a_rift_is_mended_only_after_its_forerunner(evening: Evening) {
   claim every it in evening.mendings {
     if it.rift.follows is some(first) { was_mended_before(evening.mendings, it.verse, first) }

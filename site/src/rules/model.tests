@@ -39,24 +39,24 @@ pub table pair_in(rift: Rift) -> (Singer, Singer) {
 
 // A rift's news, and who has to hear it.
 table errand(rift: Rift) -> (News, List<Singer>) {
-  :duet => (:sorry, [:iris])
-  :knot => (:knot, [:winifred])
-  :marrow => (:goat, [:gus])
+  :duet      => (:sorry, [:iris])
+  :knot      => (:knot, [:winifred])
+  :marrow    => (:goat, [:gus])
   :fruitcake => (:tea, [:maud, :dot])
-  :punch => (:wassail, [:kofi])
-  :letter => (:clock, [:pip])
-  :rota => (:leeks, [:maud])
-  :wedding => (:ring, [:noor])
-  :voyage => (:boat, [:noor])
+  :punch     => (:wassail, [:kofi])
+  :letter    => (:clock, [:pip])
+  :rota      => (:leeks, [:maud])
+  :wedding   => (:ring, [:noor])
+  :voyage    => (:boat, [:noor])
 }
 
 pub table forerunner(rift: Rift) -> Rift? {
-  :punch => :duet
-  :letter => :knot
-  :rota => :marrow
+  :punch   => :duet
+  :letter  => :knot
+  :rota    => :marrow
   :wedding => :letter
-  :voyage => :punch
-  else => none
+  :voyage  => :punch
+  else     => none
 }
 
 pub data Model {
@@ -129,7 +129,9 @@ fn Model.move(edit self, cue: Cue, drift: Int) {
 }
 
 fn Model.is_held_back(self, news: News) -> Bool {
-  Rift.all.any(it => errand(it).0 == news and forerunner(it) is some(first) and not @mended.has(first))
+  Rift.all.any(
+    it => errand(it).0 == news and forerunner(it) is some(first) and not @mended.has(first)
+  )
 }
 
 // Whether the pair would make it up if they met, after the whispers that followed `before`.

@@ -19,6 +19,10 @@ pub table News | kind: Kind       | source: Singer {
 }
 
 pub fn News.is_for(self, listener: Singer) -> Bool {
+  // Nobody is left out. evening.stet proves that nobody else is let in.
+  claim if @kind == :secret or (@kind == :recipe and listener.is_cook) { result }
+  claim if @kind == :apology(listener) or @kind == :proposal(listener) { result }
+
   match @kind {
     :secret => true
     :recipe => listener.is_cook
