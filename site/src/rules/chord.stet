@@ -37,15 +37,37 @@ pub fn chord_of(formation: Formation) -> Chord {
     other.singers(formation).size <= result.singers(formation).size
   }
 
+  claim every other: Chord {
+    if other.singers(formation).size == result.singers(formation).size {
+      lead = singers_on_root(result, formation) - singers_on_root(other, formation)
+      lead > 0 or (lead == 0 and Int(result) <= Int(other))
+    }
+  }
+
   var best = Chord.c_major
-  for chord in Chord.all {
+  for at, chord in Chord.all {
+    invariant Int(best) <= at
+    invariant every it: Chord {
+      if Int(it) < at { strength(it, formation) <= strength(best, formation) }
+    }
+
+    invariant every it: Chord {
+      if Int(it) < Int(best) { strength(it, formation) < strength(best, formation) }
+    }
+
     if strength(chord, formation) > strength(best, formation) { best = chord }
   }
 
   best
 }
 
+spec fn singers_on_root(chord: Chord, formation: Formation) -> Int {
+  Singer.all.count(singer => formation.spot(singer).pitch % 7 == Int(chord))
+}
+
 fn strength(chord: Chord, formation: Formation) -> (Int, Int) {
+  claim result == (chord.singers(formation).size, singers_on_root(chord, formation))
+
   on_root = Singer.all.count(singer => chord.steps_above_root(formation.spot(singer).pitch) == 0)
   (chord.singers(formation).size, on_root)
 }

@@ -26,3 +26,23 @@ test "all three basses have to be above the stave to be in the rafters" {
   expect not are_basses_in_rafters(perform([Cue { solo: :otto }]).formation())
   expect are_basses_in_rafters(perform([Cue { solo: :otto }, Cue { solo: :barnaby }]).formation())
 }
+
+// The chord's notes on the stave, from the bottom up.
+fn spelling(chord: Chord) -> Text {
+  var letters = ""
+  for pitch in 0..=12 {
+    if chord.has(pitch) { letters.add(letter_of(pitch)) }
+  }
+
+  "{chord.label}: {letters}"
+}
+
+test spelling {
+  :c_major      => "C major: CEGCEG"
+  :d_minor      => "D minor: DFADFA"
+  :e_minor      => "E minor: EGBEG"
+  :f_major      => "F major: CFACFA"
+  :g_major      => "G major: DGBDG"
+  :a_minor      => "A minor: CEACEA"
+  :b_diminished => "B diminished: DFBDF"
+}
