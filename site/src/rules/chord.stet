@@ -46,13 +46,8 @@ pub fn chord_of(formation: Formation) -> Chord {
 
   var best = Chord.c_major
   for at, chord in Chord.all {
-    invariant Int(best) <= at
     invariant every it: Chord {
       if Int(it) < at { strength(it, formation) <= strength(best, formation) }
-    }
-
-    invariant every it: Chord {
-      if Int(it) < Int(best) { strength(it, formation) < strength(best, formation) }
     }
 
     if strength(chord, formation) > strength(best, formation) { best = chord }

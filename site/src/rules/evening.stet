@@ -26,6 +26,7 @@ pub type Evening {
   claim every it in @whispers {
     it.news.is_for(it.listener) and not had_heard(@whispers, it.verse - 1, it.listener, it.news)
   }
+  // Nobody had the same news from two people.
   claim has_one_teller_each(@whispers)
   // News that waits for a reconciliation was only whispered in the verses after it.
   claim every it in @whispers { has_waited(@mendings, it) }
@@ -45,6 +46,7 @@ pub type Evening {
   }
   // Noor never accepts both proposals.
   claim not has_both_proposals(@mendings)
+  // No rift is mended twice.
   claim is_each_mended_once(@mendings)
   // Nothing that's been sung, whispered or mended is ever taken back.
   claim every method { @carries_on_from(old self) }

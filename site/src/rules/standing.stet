@@ -76,6 +76,7 @@ pub proof fn a_pair_who_are_apart_need_only_meet(rift: Rift, now: Evening, later
 
   claim later.is_mended(rift)
 
+  // A suitor is never left apart, so no rival can slip in before the meeting.
   a_proposal_is_answered_at_once(rift, now)
   prove rift.is_informed(later.whispers)
 }
@@ -123,6 +124,7 @@ proof fn hopeless_is_unmended(rift: Rift, evening: Evening) {
 
   claim if is_hopeless(rift, evening) { not evening.is_mended(rift) }
 
+  // A rift can't get ahead of its forerunner, so it's lost when that one is.
   a_rift_is_mended_only_after_its_forerunner(evening)
   if rift.follows is some(first) { hopeless_is_unmended(first, evening) }
 }
