@@ -49,3 +49,24 @@ test "a huddle takes in the neighbours of neighbours" {
   expect huddles.size == 8
   expect huddles.filter(it => it.size > 1) == [[:iris, :otto, :gus, :pip, :winifred]]
 }
+
+test "the huddles are just the groups that the dotted lines join" (cues: [(Cue, Draught); 5]) {
+  var formation = Formation()
+  for (cue, draught) in cues { formation = formation.moved(cue, old_friends, draught) }
+
+  // Everyone starts in a group of their own, and each dotted line merges two groups.
+  var groups = Singer.all.map(singer => Int(singer))
+  for one in Singer.all {
+    for other in formation.neighbours(one) {
+      (kept, merged) = (groups[Int(one)], groups[Int(other)])
+      groups = groups.map(group => if group == merged { kept } else { group })
+    }
+  }
+
+  from_left = Singer.all.sorted_by(singer => formation.spot(singer).column)
+  huddles = formation.huddles()
+  expect huddles.size == Set.of(groups).size
+  for group in groups {
+    expect huddles.has(from_left.filter(it => groups[Int(it)] == group))
+  }
+}
