@@ -22,13 +22,17 @@ You can go back a verse at any time, and each rift has a pencil note if you're s
 
 ## The rules that it keeps
 
+The proofs are in site/src/rules, and stop at two places. They take the story's tables as given: where everyone starts, who cooks, the old friendships, each piece of news's kind and source, and each rift's pair, news, need, forerunner and rival. Those are tested against a plain second version of the game, rules/model.tests, which has its own copy of them. And no proof says what the page draws. For that, walk.tests chooses, sings, goes back, starts again and reloads, and the page is compared with the plain version after every step.
+
 **A conversation is possible exactly when the slate shows two singers close enough.**
-- Proved: two singers can talk if and only if their positions on the slate are within the circle's radius of each other. Every whisper and reconciliation in any evening was between two who could talk in that verse. Whoever is in earshot of news that's going round, and may be told it, hears it.
-- Only tested: that the page draws the heads and dotted lines at those positions, which news is going round, and who may be told each kind.
+- Proved: two singers can talk if and only if their positions on the slate are within the circle's radius of each other. Every whisper and reconciliation in any evening was between two who could talk in that verse. All news goes round unless it's waiting on a reconciliation, and whoever is in earshot of it, and may be told it, hears it. A pair who meet with their news make it up, unless Noor is spoken for.
+- Proved: a secret may be told to anyone, a recipe passes only between cooks, and an apology or a proposal only from its source to the one it's for.
+- Only tested: that the page draws the heads at those positions, and dotted lines between just the near ones, while choosing, during a verse, at the party and after going back. On eleven evenings, each whisper and scene in the story is matched to a dotted line. What Chromium really paints is measured on the opening slate alone, and nothing checks the moment in which singers glide.
 
 **Nobody acts on news that hasn't reached them.**
-- Proved: whoever passes news on is its source, or was told it in an earlier verse. A rift is mended only once its news has reached the singer, or the two singers, who have to hear it. News that waits on a reconciliation belongs to someone who took part in it.
-- Only tested: that Otto's confession has to be first hand, and that such waiting news does wait.
+- Proved: whoever passes news on is its source, or was told it in an earlier verse. A rift is mended only once its news has reached the singer, or the two singers, who have to hear it.
+- Proved: Otto is forgiven only if Winifred had his confession from him, and from nobody else.
+- Proved: news that waits on a reconciliation belongs to someone who took part in it. It isn't whispered, and its own rift isn't mended, until a later verse.
 - The scenes and the party were written to rely on no other news. Nothing checks the prose.
 
 **Every reconciliation can be reached by some choices.**
@@ -37,9 +41,24 @@ You can go back a verse at any time, and each rift has a pencil note if you're s
 **No single evening fits them all.**
 - Proved: every evening leaves a rift unmended, because Noor never accepts both of her proposals. Time is short too. The best evening that's known mends seven, and whether eight is possible is open.
 
-It's also proved that no two singers ever share a column, and that no other chord has more singers on it than the one that's named. Which notes are in a chord, and how a draw is settled, are only tested.
+**What's been sung stays sung, unless you go back.**
+- Proved: singing a verse keeps every earlier position, whisper and reconciliation, and no rift is mended twice. Playing any five cues or fewer never panics.
+- Checked as the page opens: a saved evening has at most five cues, and gives nobody two jobs. Any other is set aside.
 
-How the jobs and ties move people is only tested, by examples and against a plain second version of the game. The programme, the party, the scrapbook and saving are only tested too. Tests check the notes of the music and that it plays without an error, but not how it sounds.
+**The programme tells the truth about each rift.**
+- Proved: a rift is called lost ("Too late" or "Not tonight") exactly when Noor has accepted the other suitor, gossip has spoiled the confession, or its forerunner is lost. It then stays lost, and is never mended, however the evening goes on. A rift that has only run out of verses isn't called lost.
+- Proved: when "The news has arrived", it has, the pair are out of earshot, and meeting in any later verse mends the rift. Those who "must hear" are just those who still have to. "Mended" is said of just the mended rifts, and a forerunner, telltale or accepted suitor that's named is a real one.
+- Only tested: the words that the page shows for each of those, and its promises and warnings about the verse that's being chosen.
+
+**The jobs and ties move people as "How to play" says.**
+- Proved: the solo lifts three steps, the fruitcake sinks three, and each tugs its holder's friends one step. Those add up, and stop at the ceiling and the floor, so no friendship can cancel a job. The ties are just the old friendships and the pairs who have made it up.
+- Proved: whoever is let go drifts three places or to the wall, rightward in the first, third and fifth verses and leftward in the others. The rest keep their order and shuffle a place at most. No two singers ever share a column.
+
+**Where everyone hangs makes the final chord.**
+- Proved: no other chord has more singers on it than the one that's named. A draw goes to the chord with more singers on its root, and then to the earlier in the scale.
+- Only tested: which notes are in each chord, and who comes down together at the party.
+
+The story so far, the badges, the party, the scrapbook and saving are only tested too. Tests check the notes of the music and that it plays without an error, but not how it sounds.
 
 ## Where things are
 
