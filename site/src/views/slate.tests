@@ -117,3 +117,10 @@ test "just the ties that are tugging are drawn taut" {
   expect tab.count(css(".taut")) == 2
   expect tab.count(css(".taut[data-pair='cedric felix'], .taut[data-pair='noor maud']")) == 2
 }
+
+test "a tie is slack in the verse that makes it, since it hasn't tugged anyone" {
+  tab = open_muted()
+  conduct(tab, [Cue { solo: :iris, let_go: :barnaby }])
+  expect tab.count(css(".tie[data-pair='iris barnaby']")) == 1
+  expect head_of(tab, :barnaby) == (470, 190) and tab.count(css(".taut")) == 0
+}

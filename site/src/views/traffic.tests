@@ -31,3 +31,11 @@ test "a heart foretells a reconciliation, which gives Barnaby something new to t
   tab.click("Sing verse 1")
   expect thinking_of(tab, :wassail) == [:barnaby] and thinking_of(tab, :sorry).is_empty()
 }
+
+test "the news that mends a rift is still seen to cross while its verse is sung" {
+  tab = open_muted()
+  choose(tab, Cue { let_go: :barnaby })
+  expect tab.count(css("[data-to=iris] [data-news=sorry]")) == 1
+  tab.click("Sing verse 1")
+  expect tab.count(css("[data-to=iris] [data-news=sorry]")) == 1
+}
