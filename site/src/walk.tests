@@ -16,9 +16,16 @@ pub fn Account.is_choosing(self) -> Bool { not @is_listening and @sung.size < 5 
 
 pub fn Account.is_party(self) -> Bool { not @is_listening and @sung.size == 5 }
 
-pub fn Account.so_far(self) -> Model {
+pub fn Account.so_far(self) -> Model { played(@sung) }
+
+// How things stood as the verse on the slate began.
+pub fn Account.before_verse(self) -> Model {
+  if @is_choosing() { @so_far() } else { played(@sung[..@sung.size - 1]) }
+}
+
+fn played(cues: [Cue]) -> Model {
   var plain = Model {}
-  for cue in @sung { plain.sing(cue) }
+  for cue in cues { plain.sing(cue) }
   plain
 }
 

@@ -149,3 +149,25 @@ pub fn Model.uninformed(self, rift: Rift) -> List<Singer> {
   (news, hearers) = errand(rift)
   hearers.filter(it => not @knows(it, news))
 }
+
+pub fn Model.why_too_late(self, rift: Rift) -> Text? {
+  match rift {
+    :knot => @telltale.map(teller => "Winifred heard it from {teller.label}.")
+    :wedding if @mended.has(:voyage) => "Noor has said yes to Kofi."
+    :voyage if @mended.has(:wedding) => "Noor has said yes to Felix."
+    else => none
+  }
+}
+
+pub fn Model.is_lost(self, rift: Rift) -> Bool {
+  @why_too_late(rift) is not none or (forerunner(rift) is some(first) and @is_lost(first))
+}
+
+// Who knows each piece of news that's going round and could still mend something, as of `then`.
+pub fn Model.known_and_useful(self, then: Model) -> List<(Singer, News)> {
+  Rift.all
+    .filter(rift => not then.mended.has(rift) and not then.is_lost(rift))
+    .map(rift => errand(rift).0)
+    .filter(news => not then.is_held_back(news))
+    .flat_map(news => Singer.all.filter(it => @knows(it, news)).map(it => (it, news)))
+}

@@ -102,7 +102,7 @@ fn expect_true_programme(tab: BrowserTab, account: Account) {
   lines = tab.texts(css(".standing"))
   expect lines.map(without_errand) == Rift.all.map(rift => line_for(rift, now, on_slate))
   expect tab.texts(css(".lost .title"))
-    == Rift.all.filter(it => is_lost(it, now)).map(it => Text(quarrels.title(it)))
+    == Rift.all.filter(it => now.is_lost(it)).map(it => Text(quarrels.title(it)))
 }
 
 // What follows "must hear" is the same all evening.
@@ -114,14 +114,14 @@ fn without_errand(line: Text) -> Text {
 fn line_for(rift: Rift, now: Model, on_slate: Model) -> Text {
   if now.mended.has(rift) { return "♥ Mended." }
   if on_slate.mended.has(rift) { return "♥ They'll make it up if you sing now." }
-  if why_too_late(rift, now) is some(reason) { return "Too late. {reason}" }
+  if now.why_too_late(rift) is some(reason) { return "Too late. {reason}" }
   if rift == :knot and on_slate.telltale is some(teller) {
     return "Careful! If you sing now, Winifred will hear it from {teller.label}."
   }
 
   if forerunner(rift) is some(first) and not now.mended.has(first) {
     title = quarrels.title(first)
-    return if is_lost(first, now) {
+    return if now.is_lost(first) {
       "Not tonight. It needed {title}."
     } else {
       "Not until {title} is mended."
@@ -134,17 +134,4 @@ fn line_for(rift: Rift, now: Model, on_slate: Model) -> Text {
   }
 
   "{hearers.map(it => it.label).join(" and ")} must hear…"
-}
-
-fn why_too_late(rift: Rift, now: Model) -> Text? {
-  match rift {
-    :knot => now.telltale.map(teller => "Winifred heard it from {teller.label}.")
-    :wedding if now.mended.has(:voyage) => "Noor has said yes to Kofi."
-    :voyage if now.mended.has(:wedding) => "Noor has said yes to Felix."
-    else => none
-  }
-}
-
-fn is_lost(rift: Rift, now: Model) -> Bool {
-  why_too_late(rift, now) is not none or (forerunner(rift) is some(first) and is_lost(first, now))
 }

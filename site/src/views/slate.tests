@@ -1,6 +1,7 @@
 import test_tabs { BoundingBox, BrowserTab, css }
 import ../helpers { choose, conduct, head_of, open_muted, place_of }
 import ../rules/cue { Cue }
+import ../rules/news { News }
 import ../rules/rehearsals
 import ../walk { Account, Step, Steps, VersesSung }
 
@@ -47,6 +48,48 @@ fn expect_true_slate(tab: BrowserTab, account: Account) {
   // At the party, the last chord is chalked in place of the circle.
   expect tab.count(css(".earshot[r='172']")) == if account.is_party() { 0 } else { 1 }
   expect_lines_to_join_near_heads(tab, 172)
+  expect_true_marks(tab, account)
+}
+
+test "the ties, hearts, badges and travelling news are right all through an eventful evening" {
+  set_time_limit(120s)
+  walk.check_each([], walk.through(each(rehearsals.eventful)), expect_true_marks)
+}
+
+fn expect_true_marks(tab: BrowserTab, account: Account) {
+  (before, now, after) = (account.before_verse(), account.so_far(), account.on_slate())
+  expect_just(tab, ".tie", now.friends.map(((a, b)) => tie_between(a, b)))
+  if account.is_party() {
+    expect tab.count(css(".taut, .heart, .thought, .courier")) == 0
+    return
+  }
+
+  cue = if account.is_choosing() { account.draft } else { account.sung[before.verses_sung] }
+  pullers = [cue.solo, cue.fruitcake]
+  tugging = before.friends.filter(((a, b)) => pullers.has(a) or pullers.has(b))
+  expect_just(tab, ".taut", tugging.map(((a, b)) => "{tie_between(a, b)}.taut"))
+
+  pairs = after.friends[before.friends.size..]
+  making_up = Singer.all.filter(it => pairs.any(((a, b)) => it == a or it == b))
+  expect_just(tab, ".heart", making_up.map(it => "[data-singer={it.name}] .heart"))
+
+  badges = now.known_and_useful(now)
+  expect_just(tab, ".thought", badges.map(((it, news)) => token("data-singer", it, news)))
+
+  heard = after.known_and_useful(before).filter(it => not before.known.has(it))
+  expect_just(tab, ".courier", heard.map(((it, news)) => token("data-to", it, news)))
+}
+
+fn tie_between(a: Singer, b: Singer) -> Text { ".tie[data-pair~={a.name}][data-pair~={b.name}]" }
+
+fn token(attribute: Str, singer: Singer, news: News) -> Text {
+  "[{attribute}={singer.name}] [data-news={news.name}]"
+}
+
+// The slate has one mark of this kind for each of the selectors, and no others.
+fn expect_just(tab: BrowserTab, kind: Str, selectors: [Text]) {
+  expect (kind, tab.count(css(kind))) == (kind, selectors.size)
+  expect selectors.is_empty() or tab.count(css(selectors.join(", "))) == selectors.size
 }
 
 fn expect_lines_to_join_near_heads(tab: BrowserTab, radius: Int) {
