@@ -46,6 +46,9 @@ pub live stage: Stage = if @is_listening {
 pub live outlook: Evening = if @stage == :choosing { perform(@cues + [@draft]) } else { @tonight }
 pub live verse = @outlook.verses_sung() - 1
 
+// The evening as that verse began, which decides the ties that tug and the news that's at stake.
+pub live before_verse = perform(@cues[..@verse])
+
 // Old news goes on being whispered, but drawing it all would bury the choir.
 pub live chalked_news = useful_news(@tonight)
 

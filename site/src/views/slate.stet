@@ -2,7 +2,7 @@
 import ../chalk/lettering { Chalked }
 import ../chalk/scenery { Scenery }
 import ../concert
-import ../rules/cast { Singer }
+import ../rules/cast { Singer, Tie }
 import ../rules/chord { chord_of }
 import ../rules/evening { draught_in }
 import ../rules/formation { Draught, Formation }
@@ -74,14 +74,18 @@ view Ties(formation: Formation) {
   for tie in concert.tonight.ties() key (tie.one, tie.other) {
     <path
       class="tie"
-      class.taut={is_tugging(tie.one) or is_tugging(tie.other)}
+      class.taut={is_tugging(tie)}
       data-pair="{tie.one.name} {tie.other.name}"
       d={slur(formation.spot(tie.one), formation.spot(tie.other))}
     />
   }
 }
 
-fn is_tugging(singer: Singer) -> Bool { concert.draft.job_of(singer) is some(:solo | :fruitcake) }
+// The choir moves before it makes anything up, so a tie can't tug in the verse that makes it.
+fn is_tugging(tie: Tie) -> Bool {
+  concert.before_verse.ties().has(tie)
+    and [tie.one, tie.other].any(it => concert.draft.job_of(it) is some(:solo | :fruitcake))
+}
 
 view WhisperLines(formation: Formation) {
   for one in Singer.all {

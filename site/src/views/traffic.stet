@@ -3,11 +3,12 @@ import ../chalk/token { Token }
 import ../concert
 import ../rules/formation { Formation }
 import ../rules/gossip { Whisper }
+import ../rules/standing { useful_news }
 import ../rules/stave { Spot }
 
 pub view Traffic(formation: Formation) {
-  live passing =
-    concert.outlook.whispers_in(concert.verse).filter(it => concert.chalked_news.has(it.news))
+  live at_stake = useful_news(concert.before_verse)
+  live passing = concert.outlook.whispers_in(concert.verse).filter(it => @at_stake.has(it.news))
 
   <g class="traffic" aria-hidden="true">
     for at, whisper in @passing key (whisper.news, whisper.listener) {
