@@ -65,6 +65,20 @@ test "gossip spoils Otto's confession, and all that would have followed it" {
   expect said_of(tab, :wedding) == "Not tonight. It needed The Lost Letter."
 }
 
+test "nobody is asked to bring a pair together once the carol is over" {
+  tab = after(pencil.cues_for(:letter)[..3] + [Cue {}; 2])
+  tab.click("Unfinished business")
+  expect said_of(tab, :letter) == "Too late. There aren't enough verses left."
+  expect said_of(tab, :duet) == "Too late. There aren't enough verses left."
+  expect said_of(tab, :punch) == "Not tonight. It needed The Unfinished Duet."
+}
+
+test "nor to wait for forerunners that would use up the verses" {
+  tab = after([Cue {}; 3])
+  expect said_of(tab, :voyage) == "Too late. There aren't enough verses left."
+  expect said_of(tab, :punch) == "Not until The Unfinished Duet is mended."
+}
+
 test "one proposal rules out the other" {
   tab = after(pencil.cues_for(:wedding))
   tab.click("Unfinished business")
