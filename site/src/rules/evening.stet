@@ -87,7 +87,7 @@ spec fn has_waited(mendings: [Mending], whisper: Whisper) -> Bool {
   }
 }
 
-spec fn was_mended_before(mendings: [Mending], verse: Int, rift: Rift) -> Bool {
+pub spec fn was_mended_before(mendings: [Mending], verse: Int, rift: Rift) -> Bool {
   any it in mendings { it.rift == rift and it.verse < verse }
 }
 

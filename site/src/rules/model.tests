@@ -155,12 +155,27 @@ pub fn Model.why_too_late(self, rift: Rift) -> Text? {
     :knot => @telltale.map(teller => "Winifred heard it from {teller.label}.")
     :wedding if @mended.has(:voyage) => "Noor has said yes to Kofi."
     :voyage if @mended.has(:wedding) => "Noor has said yes to Felix."
+    _ if not @is_stranded(rift) and not @fits(rift) => "There aren't enough verses left."
     else => none
   }
 }
 
 pub fn Model.is_lost(self, rift: Rift) -> Bool {
-  @why_too_late(rift) is not none or (forerunner(rift) is some(first) and @is_lost(first))
+  @why_too_late(rift) is not none or @is_stranded(rift)
+}
+
+fn Model.is_stranded(self, rift: Rift) -> Bool {
+  forerunner(rift) is some(first) and @is_lost(first)
+}
+
+// Whether the rift would be mended if every verse that's left mended all that wasn't waiting.
+fn Model.fits(self, rift: Rift) -> Bool {
+  var done = copy @mended
+  for _ in @verses_sung..5 {
+    done = Rift.all.filter(it => forerunner(it).map(first => done.has(first)) else true)
+  }
+
+  done.has(rift)
 }
 
 // Who knows each piece of news that's going round and could still mend something, as of `then`.

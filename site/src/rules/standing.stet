@@ -1,6 +1,8 @@
 // What stands between a rift and its mending.
 import ./cast { Singer }
-import ./evening { Evening, a_rift_is_mended_only_after_its_forerunner }
+import ./evening {
+  Evening, a_rift_is_mended_only_after_its_forerunner, verse_count, was_mended_before,
+}
 import ./news { News }
 import ./rifts { Rift }
 
@@ -87,15 +89,27 @@ proof fn a_proposal_is_answered_at_once(rift: Rift, evening: Evening) {
   }
 }
 
-// Noor has accepted the other suitor, or the forerunner is past hope, or gossip got there first.
+// Noor has accepted the other suitor, or the forerunner is past hope, or the carol will end too
+// soon, or gossip got there first.
 spec fn is_hopeless(rift: Rift, evening: Evening) -> Bool {
   decreases Int(rift)
 
   (rift.rival() is some(rival) and evening.is_mended(rival))
     or (rift.follows is some(first) and is_hopeless(first, evening))
+    or misses_deadline(rift, evening, verse_count)
     or (rift.need == :first_hand and any it in evening.whispers {
       it.news == rift.news and it.listener == rift.hearer and it.teller != rift.news.source
     })
+}
+
+// Whether the rift can't be mended within the first `deadline` verses. Either they've been sung
+// without it, or its forerunner can't be mended a verse sooner.
+spec fn misses_deadline(rift: Rift, evening: Evening, deadline: Int) -> Bool {
+  decreases Int(rift)
+
+  not was_mended_before(evening.mendings, deadline, rift)
+    and (evening.verses_sung() >= deadline
+      or (rift.follows is some(first) and misses_deadline(first, evening, deadline - 1)))
 }
 
 // "Too late" and "Not tonight" are final, however the evening goes on.
