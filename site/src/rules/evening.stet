@@ -51,11 +51,15 @@ pub type Evening {
   // Nothing that's been sung, whispered or mended is ever taken back.
   claim every method { @carries_on_from(old self) }
 
-// Whether this evening begins with all that happened in the earlier one.
+// Whether this evening begins with all that happened in the earlier one, and backdates no
+// reconciliation into its verses.
 pub spec fn Evening.carries_on_from(self, earlier: Evening) -> Bool {
   begins_with(@formations, earlier.formations)
     and begins_with(@whispers, earlier.whispers)
     and begins_with(@mendings, earlier.mendings)
+    and every it in @mendings {
+      earlier.mendings.has(it) or it.verse >= earlier.formations.size
+    }
 }
 
 spec fn begins_with<T: Equal>(items: [T], start: [T]) -> Bool {

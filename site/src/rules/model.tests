@@ -152,7 +152,7 @@ pub fn Model.uninformed(self, rift: Rift) -> List<Singer> {
 
 pub fn Model.why_too_late(self, rift: Rift) -> Text? {
   match rift {
-    :knot => @telltale.map(teller => "Winifred heard it from {teller.label}.")
+    :knot if @telltale is some(teller) => "Winifred heard it from {teller.label}."
     :wedding if @mended.has(:voyage) => "Noor has said yes to Kofi."
     :voyage if @mended.has(:wedding) => "Noor has said yes to Felix."
     _ if not @is_stranded(rift) and not @fits(rift) => "There aren't enough verses left."

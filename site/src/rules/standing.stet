@@ -14,9 +14,12 @@ pub type Standing =
   | spoiled(by: Singer)
   | forestalled(by: Rift)
   | stranded(behind: Rift)
+  | out_of_verses
 
 // Whether it's too late for this evening, whatever the conductor does.
-pub fn Standing.is_lost(self) -> Bool { self is :spoiled(_) | :forestalled(_) | :stranded(_) }
+pub fn Standing.is_lost(self) -> Bool {
+  self is :spoiled(_) | :forestalled(_) | :stranded(_) | :out_of_verses
+}
 
 // The news that's going round, and could still mend something.
 pub fn useful_news(evening: Evening) -> List<News> {
@@ -33,17 +36,35 @@ pub fn standing_of(rift: Rift, evening: Evening) -> Standing {
 
   if evening.is_mended(rift) { return :mended }
   if rift.rival() is some(rival) and evening.is_mended(rival) { return :forestalled(rival) }
-  if rift.follows is some(first) and not evening.is_mended(first) {
-    return if standing_of(first, evening).is_lost() { :stranded(first) } else { :waiting(first) }
-  }
-
-  if rift.is_informed(evening.whispers) { return :apart }
   if rift.need == :first_hand and evening.whisper_to(rift.hearer, rift.news) is some(whisper) {
-    return :spoiled(whisper.teller)
+    if whisper.teller != rift.news.source { return :spoiled(whisper.teller) }
   }
 
+  if rift.follows is some(first) and standing_of(first, evening).is_lost() {
+    return :stranded(first)
+  }
+
+  if evening.verses_sung() + verses_needed(rift, evening) > verse_count { return :out_of_verses }
+  if rift.follows is some(first) and not evening.is_mended(first) { return :waiting(first) }
+  if rift.is_informed(evening.whispers) { return :apart }
   hearers: List<Singer> = if rift.need == :both { [rift.hearer, rift.other] } else { [rift.hearer] }
   :unheard(hearers.filter(singer => not evening.knows(singer, rift.news)))
+}
+
+// A rift takes at least one verse, and so does each of its forerunners that's still to be mended.
+fn verses_needed(rift: Rift, evening: Evening) -> Int {
+  decreases Int(rift)
+  claim terminates
+  claim never panics except ["deep recursion"]
+  claim 1 <= result <= Int(rift) + 1
+  claim every deadline: Int {
+    if not evening.is_mended(rift) {
+      misses_deadline(rift, evening, deadline) == (evening.verses_sung() + result > deadline)
+    }
+  }
+
+  first = rift.follows else return 1
+  if evening.is_mended(first) { 1 } else { 1 + verses_needed(first, evening) }
 }
 
 // What a reader of the programme takes each standing to mean.
@@ -63,6 +84,7 @@ spec fn is_true_of(standing: Standing, rift: Rift, evening: Evening) -> Bool {
       }
     :forestalled(rival) =>
       rival != rift and rival.hearer == rift.hearer and evening.is_mended(rival)
+    :out_of_verses => misses_deadline(rift, evening, verse_count)
   }
 }
 
@@ -128,7 +150,17 @@ proof fn stays_hopeless(rift: Rift, now: Evening, later: Evening) {
 
   claim if is_hopeless(rift, now) { is_hopeless(rift, later) }
 
+  deadline_stays_missed(rift, now, later, verse_count)
   if rift.follows is some(first) { stays_hopeless(first, now, later) }
+}
+
+proof fn deadline_stays_missed(rift: Rift, now: Evening, later: Evening, deadline: Int) {
+  require later.carries_on_from(now)
+  decreases Int(rift)
+
+  claim if misses_deadline(rift, now, deadline) { misses_deadline(rift, later, deadline) }
+
+  if rift.follows is some(first) { deadline_stays_missed(first, now, later, deadline - 1) }
 }
 
 proof fn hopeless_is_unmended(rift: Rift, evening: Evening) {

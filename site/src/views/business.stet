@@ -60,6 +60,7 @@ view Obstacle(rift: Rift, state: Standing) {
     :spoiled(teller) => "Too late. {rift.hearer.label} heard it from {teller.label}."
     :forestalled(rival) => "Too late. {rival.hearer.label} has said yes to {rival.other.label}."
     :stranded(first) => "Not tonight. It needed {quarrels.title(first)}."
+    :out_of_verses => "Too late. There aren't enough verses left."
   }
 }
 

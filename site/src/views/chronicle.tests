@@ -31,6 +31,12 @@ test "the latest verse comes first, and a mishap stays in its own verse" {
   expect tab.has_text(css("[data-verse='3'] .mishap"), "Winifred hears it from Pip.")
 }
 
+test "a mishap is still told when the verses have run out as well" {
+  tab = open_muted()
+  conduct(tab, [Cue {}; 5])
+  expect tab.has_text(css("[data-verse='3'] .mishap"), "Winifred hears it from Pip.")
+}
+
 test "every scene can be reached by clicking" {
   rift = each(Rift.all)
   cues = pencil.cues_for(rift)
