@@ -36,6 +36,15 @@ test "the keyboard picks a singer too" {
   expect head_of(tab, :kofi) == (790, 470)
 }
 
+test "a singer keeps their job if the key that gave it is held" {
+  tab = open_muted()
+  tab.focus(role(:button, "Kofi"))
+  tab.key_down("enter")
+  tab.key_repeat("enter")
+  tab.key_up("enter")
+  expect tab.texts(css(".holder")) == ["Kofi", "nobody", "nobody"]
+}
+
 test "nobody can be moved during a verse, and the next starts where it left them" {
   tab = open_muted()
   conduct(tab, [Cue { solo: :kofi }])
