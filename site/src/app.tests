@@ -99,3 +99,19 @@ test "a conductor who flails can't break the page" {
   set_time_limit(120s)
   open_tab("/").run_random_steps(150)
 }
+
+test "holding Enter or Space on any control does no more than pressing it" {
+  set_time_limit(120s)
+  key = each("enter", "space")
+  tab = open_muted()
+  conduct(tab, [Cue {}])
+  tab.click("On to verse 2")
+  choose(tab, Cue { solo: :pip })
+
+  // That's enough presses to go right round the page.
+  for _ in 0..each(0..36) { tab.press("tab") }
+  tab.key_down(key)
+  pressed = tab.screen()
+  tab.key_repeat(key)
+  expect tab.screen() == pressed
+}
