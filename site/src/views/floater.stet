@@ -33,8 +33,8 @@ pub view Floater(singer: Singer, spot: Spot, on.notice) {
       aria-label={singer.label}
       aria-pressed={@job == concert.job_in_hand}
       on.click={pick()}
-      on.keydown.enter={pick()}
-      on.keydown.space.prevent={pick()}
+      on.keydown.enter={if not event.repeat { pick() }}
+      on.keydown.space.prevent={if not event.repeat { pick() }}
       on.pointermove={on.notice()}
       on.focus={on.notice()}
     >
