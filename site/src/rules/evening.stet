@@ -159,6 +159,14 @@ pub proof fn another_cue_changes_nothing_earlier(cues: [Cue]) {
   claim perform(cues).carries_on_from(perform(cues[..cues.size - 1]))
 }
 
+// The latest verse moves the choir just as its cue says, and so in turn did all the others.
+pub proof fn each_cue_is_obeyed(cues: [Cue]) {
+  require 1 <= cues.size <= verse_count
+
+  spec earlier = perform(cues[..cues.size - 1])
+  claim perform(cues).formations == earlier.formations + [earlier.preview(cues[cues.size - 1])]
+}
+
 // The hall's two doors are opened in turn.
 pub fn draught_in(verse: Int) -> Draught {
   if verse % 2 == 0 { :rightward } else { :leftward }

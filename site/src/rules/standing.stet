@@ -71,7 +71,8 @@ fn verses_needed(rift: Rift, evening: Evening) -> Int {
 spec fn is_true_of(standing: Standing, rift: Rift, evening: Evening) -> Bool {
   match standing {
     :mended => evening.is_mended(rift)
-    :waiting(first) | :stranded(first) => rift.follows == first and not evening.is_mended(first)
+    :waiting(first) => rift.follows == first and not evening.is_mended(first)
+    :stranded(first) => rift.follows == first and is_hopeless(first, evening)
     :unheard(singers) => not singers.is_empty()
       and evening.topics().has(rift.news)
       and every it: Singer { singers.has(it) == is_still_to_hear(it, rift, evening) }
