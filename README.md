@@ -18,7 +18,17 @@ Before each verse, choose a job on the ledge (or press 1, 2 or 3), and pick a si
 
 Dotted lines join those who can whisper, and news crosses one line in a verse. The slate shows what will happen before you sing, and the programme says what each pair needs in order to make it up. Where everyone ends makes one of seven chords, and the party is told from it.
 
-You can go back a verse at any time, and each rift has a pencil note if you're stuck. The browser keeps the evening, and a scrapbook of all that you've found.
+You can go back a verse at any time, and each rift has a pencil note if you're stuck. The browser keeps the verses that you've sung, and a scrapbook of all that you've found.
+
+## Questions for the owner
+
+The spec doesn't settle these.
+
+- **Should each tab keep its own evening?** The browser keeps only the one that was saved last, so if you sing in a second tab and reload the first, the first evening is gone. The scrapbook keeps what both found.
+- **Should jobs that haven't been sung outlast a reload?** They don't, and that includes those of a verse that you've just gone back on.
+- **Should what's said in a scene count as a whisper?** Kofi gives Dot the recipe in theirs, and she uses it afterwards, but she isn't recorded as knowing it, and may be told it again. The same goes for Cedric, Felix and Iris. By then that news has nothing left to mend.
+- **Should a rift be called lost when its singers are too far apart to meet in time?** The programme counts verses, but not distance.
+- **Should a party wait to go in the scrapbook until it's been read?** It goes in as the fifth verse is sung, even if you then go back.
 
 ## The rules that it keeps
 
@@ -39,26 +49,28 @@ The proofs are in site/src/rules, and stop at two places. They take the story's 
 - Proved, by example: the build plays each rift's pencil note, and each one mends its rift. Page tests also click through all nine.
 
 **No single evening fits them all.**
-- Proved: every evening leaves a rift unmended, because Noor never accepts both of her proposals. Time is short too. The best evening that's known mends seven, and whether eight is possible is open.
+- Proved: every evening leaves a rift unmended, because Noor never accepts both of her proposals. Time is short too. A test plays an evening that mends seven. A search of every order of letting go found that none allows eight, but that search isn't part of the project, and nothing here checks it.
 
 **What's been sung stays sung, unless you go back.**
 - Proved: singing a verse keeps every earlier position, whisper and reconciliation, and no rift is mended twice. Playing any five cues or fewer never panics.
 - Checked as the page opens: a saved evening has at most five cues, and gives nobody two jobs. Any other is set aside.
 
 **The programme tells the truth about each rift.**
-- Proved: a rift is called lost ("Too late" or "Not tonight") exactly when Noor has accepted the other suitor, gossip has spoiled the confession, or its forerunner is lost. It then stays lost, and is never mended, however the evening goes on. A rift that has only run out of verses isn't called lost.
-- Proved: when "The news has arrived", it has, the pair are out of earshot, and meeting in any later verse mends the rift. Those who "must hear" are just those who still have to. "Mended" is said of just the mended rifts, and a forerunner, telltale or accepted suitor that's named is a real one.
+- Proved: a rift is called lost ("Too late" or "Not tonight") exactly when Noor has accepted the other suitor, gossip has spoiled the confession, its forerunner is lost, or there isn't a verse left for it and one for each forerunner that's still to be mended. It then stays lost, and is never mended, however the evening goes on.
+- Proved: when "The news has arrived", it has, the pair are out of earshot, and meeting in any later verse mends the rift. Those who "must hear" are just those who still have to. "Mended" is said of just the mended rifts, and a forerunner, telltale or accepted suitor that's named is a real one. "It needed" blames only a forerunner that's lost.
 - Only tested: the words that the page shows for each of those, and its promises and warnings about the verse that's being chosen.
 
 **The jobs and ties move people as "How to play" says.**
 - Proved: the solo lifts three steps, the fruitcake sinks three, and each tugs its holder's friends one step. Those add up, and stop at the ceiling and the floor, so no friendship can cancel a job. The ties are just the old friendships and the pairs who have made it up.
 - Proved: whoever is let go drifts three places or to the wall, rightward in the first, third and fifth verses and leftward in the others. The rest keep their order and shuffle a place at most. No two singers ever share a column.
+- Proved: each verse of an evening moves the choir by the cue that was given for it.
+- Only tested: that the slate draws just those ties, and draws taut just the ones that tug in its verse.
 
 **Where everyone hangs makes the final chord.**
 - Proved: no other chord has more singers on it than the one that's named. A draw goes to the chord with more singers on its root, and then to the earlier in the scale.
 - Only tested: which notes are in each chord, and who comes down together at the party.
 
-The story so far, the badges, the party, the scrapbook and saving are only tested too. Tests check the notes of the music and that it plays without an error, but not how it sounds.
+The story so far, the hearts, the badges, the news that crosses the slate, the party, the scrapbook, the keyboard and saving are only tested too. Tests check the notes of the music and that it plays without an error, but not how it sounds.
 
 ## Where things are
 

@@ -16,7 +16,8 @@ pub type Stage = choosing | listening | party
 data SavedEvening { cues: List<Cue> = [] } where cues.size <= verse_count
 SavedEvening is Json
 
-// This is only read as the page opens, so two tabs can't upset each other's evenings.
+// This is only read as the page opens, so another tab can't move the choir in this one. But a
+// reload takes up whichever evening was saved last.
 live saved = storage.slot("evening", SavedEvening {})
 
 var cues = @saved.value.cues
