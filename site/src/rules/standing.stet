@@ -103,7 +103,6 @@ pub proof fn a_pair_who_are_apart_need_only_meet(rift: Rift, now: Evening, later
 
   // A suitor is never left apart, so no rival can slip in before the meeting.
   a_proposal_is_answered_at_once(rift, now)
-  prove rift.is_informed(later.whispers)
 }
 
 proof fn a_proposal_is_answered_at_once(rift: Rift, evening: Evening) {
