@@ -20,15 +20,23 @@ Dotted lines join those who can whisper, and news crosses one line in a verse. T
 
 You can go back a verse at any time, and each rift has a pencil note if you're stuck. The browser keeps the verses that you've sung, and a scrapbook of all that you've found.
 
-## Questions for the owner
+## The prompter
 
-The spec doesn't settle these.
+The prompter starts from the verses that have been sung, ignores unsung jobs, and says nothing until it's asked.
 
-- **Should each tab keep its own evening?** The browser keeps only the one that was saved last, so if you sing in a second tab and reload the first, the first evening is gone. The scrapbook keeps what both found.
-- **Should jobs that haven't been sung outlast a reload?** They don't, and that includes those of a verse that you've just gone back on.
-- **Should what's said in a scene count as a whisper?** Kofi gives Dot the recipe in theirs, and she uses it afterwards, but she isn't recorded as knowing it, and may be told it again. The same goes for Cedric, Felix and Iris. By then that news has nothing left to mend.
-- **Should a rift be called lost when its singers are too far apart to meet in time?** The programme counts verses, but not distance.
-- **Should a party wait to go in the scrapbook until it's been read?** It goes in as the fifth verse is sung, even if you then go back.
+- **Rifts.** While a verse is being chosen, the open rift offers "Ask the prompter", unless it's mended or called lost. The prompter looks at this verse and the next, never past the fifth, and gives the way with the fewest verses, then the fewest jobs. It names the cost, if there is one: each rift that isn't called lost now, but would be after that way. With no way, it says "There's no way from here." if one or two verses are left, and otherwise "Not in the next two verses."
+- **Chords.** While verse 5 is being chosen, the programme offers all seven, and marks those whose parties the scrapbook lacks. The prompter gives the jobs that end on the chord and mend the most rifts, then the fewest jobs, and says how many the evening will have mended. If no jobs end on it, it says "There's no way from here."
+- **"Chalk it in"** replaces all unsung jobs with the way's jobs for this verse. It doesn't sing.
+- **An answer stays** until you sing, go back, start again or reload. Each rift keeps its own, and shows it whenever it's open. Of the chords, only the latest one asked for is shown.
+- The same question after the same verses always gets the same answer, and asking changes neither the evening nor the scrapbook.
+
+## Smaller rules
+
+- The browser keeps one evening, the one that was saved last. If you sing in a second tab and reload the first, the first evening is gone. The scrapbook keeps what both found.
+- Jobs that haven't been sung don't outlast a reload, and that includes those of a verse that you've just gone back on.
+- What's said in a scene isn't a whisper. Kofi gives Dot the recipe in theirs, but she isn't recorded as knowing it, and may be told it again.
+- The programme's "Too late" counts verses, and not distance. So it may still offer a rift for which the prompter has no way.
+- A party goes in the scrapbook as the fifth verse is sung, even if you go back without reading it.
 
 ## The rules that it keeps
 
