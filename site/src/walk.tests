@@ -4,7 +4,7 @@ import json
 import test_tabs { BrowserTab, css }
 import ./helpers { choose, open_muted, pick }
 import ./rules/cue { Cue, Job }
-import ./rules/model { Model }
+import ./rules/model { Model, played }
 
 pub type Step = give(Cue) | beat | go_back | start_again | reload
 pub type Steps = List<Step> where it.size <= 6
@@ -21,12 +21,6 @@ pub fn Account.so_far(self) -> Model { played(@sung) }
 // How things stood as the verse on the slate began.
 pub fn Account.before_verse(self) -> Model {
   if @is_choosing() { @so_far() } else { played(@sung[..@sung.size - 1]) }
-}
-
-fn played(cues: [Cue]) -> Model {
-  var plain = Model {}
-  for cue in cues { plain.sing(cue) }
-  plain
 }
 
 // While the conductor chooses, the slate is a verse ahead.

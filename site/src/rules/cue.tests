@@ -9,3 +9,10 @@ test "a job goes to one singer, and a singer keeps only their latest job" {
 test "giving a singer the job that they have takes it back" {
   expect Cue { solo: :iris, let_go: :dot }.toggled(:solo, :iris) == Cue { let_go: :dot }
 }
+
+test "every cue is listed once, by its number of jobs" {
+  cues = all_cues()
+  expect cues.map(it => it.job_count())
+    == [0] + List.filled(3 * 12, 1) + List.filled(3 * 12 * 11, 2) + List.filled(12 * 11 * 10, 3)
+  expect Set.of(cues).size == cues.size
+}

@@ -259,6 +259,15 @@ pub fn Evening.sing(edit self, cue: Cue) {
   @formations.push(formation)
 }
 
+// How the evening would stand if this cue were sung next.
+pub fn Evening.after(self, cue: Cue) -> Evening {
+  require not @is_over()
+
+  var later = copy self
+  later.sing(cue)
+  later
+}
+
 // If both proposals reach Noor at once, the postman's is delivered first, as it's listed first.
 fn reconcile(edit mendings: List<Mending>, verse: Int, formation: Formation, whispers: [Whisper]) {
   proved require every it in whispers { it.verse <= verse }

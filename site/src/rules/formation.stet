@@ -39,6 +39,11 @@ pub fn Formation.neighbours(self, singer: Singer) -> List<Singer> {
   Singer.all.filter(other => @can_talk(singer, other))
 }
 
+// The same columns, with everyone at one height.
+pub fn Formation.levelled(self) -> Formation {
+  Formation { spots: @spots.map(spot => Spot { column: spot.column, pitch: 0 }) }
+}
+
 // The groups that the dotted lines join, each with its singers in order from left to right.
 pub fn Formation.huddles(self) -> List<List<Singer>> {
   var huddles = List<List<Singer>>()

@@ -70,6 +70,12 @@ pub data Model {
   telltale: Singer? = none,
 }
 
+pub fn played(cues: [Cue]) -> Model {
+  var plain = Model {}
+  for cue in cues { plain.sing(cue) }
+  plain
+}
+
 pub fn Model.sing(edit self, cue: Cue) {
   @move(cue, [3, -3, 3, -3, 3][@verses_sung])
   before = copy self

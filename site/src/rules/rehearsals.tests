@@ -13,6 +13,8 @@ pub const seven_mended: List<Cue> = [
   Cue { solo: :felix, fruitcake: :pip, let_go: :barnaby },
 ]
 
+pub const good_start: List<Cue> = seven_mended[..4]
+
 pub const two_proposals: List<Cue> = [
   Cue { solo: :felix, fruitcake: :barnaby, let_go: :otto },
   Cue { solo: :otto, fruitcake: :gus, let_go: :iris },
