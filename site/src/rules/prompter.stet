@@ -1,5 +1,6 @@
 // The prompter, who works out a way from where the evening stands.
 import ./cast { Singer }
+import ./chord { Chord, chord_of }
 import ./cue { Cue, all_cues, cues_letting_go, holders }
 import ./evening { Evening, verse_count }
 import ./formation { Formation }
@@ -11,6 +12,9 @@ pub data Way { first: Cue, second: Cue?, cost: List<Rift> }
 
 // With `not_soon`, there are verses left that the prompter hasn't looked at.
 pub type Advice = way(Way) | not_soon | no_way
+
+// A cue for the last verse, and how many rifts the whole evening will then have mended.
+pub data Ending { cue: Cue, mended: Int }
 
 pub fn advise(rift: Rift, evening: Evening) -> Advice {
   require not evening.is_over() and not evening.is_mended(rift)
@@ -26,6 +30,24 @@ pub fn advise(rift: Rift, evening: Evening) -> Advice {
   }
 
   if verses_left > 2 { :not_soon } else { :no_way }
+}
+
+pub fn ending_on(chord: Chord, evening: Evening) -> Ending? {
+  require evening.verses_sung() == verse_count - 1
+
+  var best: Ending? = none
+  for cue in all_cues() {
+    if chord_of(evening.preview(cue)) != chord { continue }
+    ending = Ending { cue, mended: evening.after(cue).mendings.size }
+    if best is some(rival) and not ending.beats(rival) { continue }
+    best = ending
+  }
+
+  best
+}
+
+fn Ending.beats(self, rival: Ending) -> Bool {
+  @mended > rival.mended or (@mended == rival.mended and @cue.job_count() < rival.cue.job_count())
 }
 
 fn lost_between(now: Evening, later: Evening) -> List<Rift> {
