@@ -109,7 +109,7 @@ test "holding Enter or Space on any control does no more than pressing it" {
   choose(tab, Cue { solo: :pip })
 
   // That's enough presses to go right round the page.
-  for _ in 0..each(0..36) { tab.press("tab") }
+  for _ in 0..each(0..37) { tab.press("tab") }
   tab.key_down(key)
   pressed = tab.screen()
   tab.key_repeat(key)

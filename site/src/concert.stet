@@ -6,6 +6,7 @@ import ./music/voices
 import ./rules/cast { Singer }
 import ./rules/cue { Cue, Job }
 import ./rules/evening { Evening, perform, verse_count }
+import ./rules/prompter { Advice, advise }
 import ./rules/rifts { Rift }
 import ./rules/standing { useful_news }
 import ./scrapbook
@@ -31,6 +32,9 @@ pub var job_in_hand = Job.solo
 
 // The rift that's open in the programme.
 pub var followed: Rift? = :duet
+
+// What the prompter has said of each rift, since the verses that are sung last changed.
+pub var advice = Map<Rift, Advice>()
 
 pub live tonight = perform(@cues)
 
@@ -68,10 +72,15 @@ pub fn toggle(job: Job, singer: Singer) {
   voices.play(score.squeak(@outlook.formation().spot(singer).pitch))
 }
 
+pub fn ask_about(rift: Rift) { @advice[rift] = advise(rift, @tonight) }
+
+pub fn chalk_in(cue: Cue) { @draft = cue }
+
 pub fn sing() {
   if @stage != :choosing { return }
   @cues.push(@draft)
   @is_listening = true
+  forget_answers()
   save()
   scrapbook.remember(@tonight)
   voices.play(score.verse(@tonight.formation()))
@@ -85,6 +94,7 @@ pub fn go_on() {
 
 pub fn start_over() {
   @cues = []
+  forget_answers()
   stop_listening(Cue {})
   save()
 }
@@ -92,6 +102,7 @@ pub fn start_over() {
 // Unsings the latest verse, and leaves its cue ready to be changed.
 pub fn go_back() {
   latest = @cues.pop() else return
+  forget_answers()
   stop_listening(latest)
   save()
 }
@@ -101,5 +112,7 @@ fn stop_listening(next_draft: Cue) {
   @is_listening = false
   voices.hush()
 }
+
+fn forget_answers() { @advice.clear() }
 
 fn save() { @saved.set(SavedEvening { cues: @cues }) }

@@ -1,4 +1,5 @@
 // Steps and questions that the page tests share.
+import json
 import test_tabs { BrowserTab, css, open_tab }
 import ./rules/cast { Singer }
 import ./rules/cue { Cue, Job }
@@ -8,6 +9,14 @@ import ./views/ledge
 pub fn open_muted() -> BrowserTab {
   tab = open_tab("/")
   if tab.is_visible("Mute") { tab.click("Mute") }
+  tab
+}
+
+// Opens a saved evening, in which these verses have been sung.
+pub fn open_after(sung: [Cue]) -> BrowserTab {
+  tab = open_muted()
+  tab.store(:local, "evening", `{"cues":[` + sung.map(cue => json.encode(cue)).join(",") + "]}")
+  tab.reload()
   tab
 }
 

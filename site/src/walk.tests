@@ -1,8 +1,7 @@
 // Takes the page through any steps that a conductor can, and keeps a plain account of where they
 // should have led, for a test to compare the page with after each one.
-import json
 import test_tabs { BrowserTab, css }
-import ./helpers { choose, open_muted, pick }
+import ./helpers { choose, open_after, pick }
 import ./rules/cue { Cue, Job }
 import ./rules/model { Model, played }
 
@@ -35,9 +34,7 @@ pub fn through(cues: [Cue]) -> List<Step> { cues.flat_map(cue => [Step.give(cue)
 
 // The walk begins from a saved evening, in which the `sung` verses are behind it.
 pub fn check_each(sung: [Cue], steps: [Step], check: fn(BrowserTab, Account)) {
-  tab = open_muted()
-  tab.store(:local, "evening", `{"cues":[` + sung.map(cue => json.encode(cue)).join(",") + "]}")
-  tab.reload()
+  tab = open_after(sung)
   var account = Account { sung }
   check(tab, account)
   for step in steps {

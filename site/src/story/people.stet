@@ -17,9 +17,13 @@ pub table portrait(singer: Singer) -> Str {
 }
 
 pub fn listed(singers: [Singer]) -> Text {
-  last = singers.last() else return "nobody"
-  if singers.size == 1 { return last.label }
-  "{singers[..singers.size - 1].map(it => it.label).join(", ")} and {last.label}"
+  in_a_sentence(singers.map(it => it.label)) else "nobody"
+}
+
+pub fn in_a_sentence(names: [Str]) -> Text? {
+  last = try names.last()
+  if names.size == 1 { return Text(last) }
+  "{names[..names.size - 1].join(", ")} and {last}"
 }
 
 test listed {

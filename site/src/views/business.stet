@@ -8,6 +8,7 @@ import ../rules/standing { Standing, standing_of }
 import ../story/people { listed }
 import ../story/quarrels
 import ./help
+import ./prompt_box { RiftPrompter }
 
 pub view Business() {
   if concert.tonight.verses_sung() == 0 { <help.Prologue/> }
@@ -47,6 +48,9 @@ view Entry(rift: Rift) {
         <Obstacle rift={rift} state={@state}/>
       }
     </p>
+    if @is_followed and concert.stage == :choosing and @state != :mended and not @state.is_lost() {
+      <RiftPrompter rift={rift}/>
+    }
     if @is_followed and not @is_mending { <help.PencilNote rift={rift}/> }
   </li>
 }

@@ -52,6 +52,10 @@ pub view Rules() {
     <dd>
       "Every head is a note. The chord that fits the most heads at the end decides the party."
     </dd>
+    <dt>"Prompter"</dt>
+    <dd>
+      "Open a rift in the programme and ask the prompter, who starts from the verses that you've sung and looks at this one and the next. You get the shortest way, if there is one, and the rifts that it would cost. “Chalk it in” swaps your jobs for the prompter's, and you can still change them before you sing."
+    </dd>
   </dl>
   <p>
     "No evening can mend all nine rifts. Three is a good night, and seven has been done. The keys 1, 2 and 3 choose a job."
@@ -68,7 +72,7 @@ pub view PencilNote(rift: Rift) {
   </details>
 }
 
-fn jotted(cue: Cue) -> Text {
+pub fn jotted(cue: Cue) -> Text {
   steps = Job.all.filter_map(job => cue.holder(job).map(singer => instruction(job, singer.label)))
   if steps.is_empty() { "Just sing." } else { steps.join(" ") }
 }
