@@ -4,9 +4,10 @@ import storage
 import ./music/score
 import ./music/voices
 import ./rules/cast { Singer }
+import ./rules/chord { Chord }
 import ./rules/cue { Cue, Job }
 import ./rules/evening { Evening, perform, verse_count }
-import ./rules/prompter { Advice, advise }
+import ./rules/prompter { Advice, Ending, advise, ending_on }
 import ./rules/rifts { Rift }
 import ./rules/standing { useful_news }
 import ./scrapbook
@@ -33,8 +34,10 @@ pub var job_in_hand = Job.solo
 // The rift that's open in the programme.
 pub var followed: Rift? = :duet
 
-// What the prompter has said of each rift, since the verses that are sung last changed.
+// What the prompter has said while this verse is being chosen: of each rift, and of the latest
+// chord to be asked for.
 pub var advice = Map<Rift, Advice>()
+pub var chord_advice: (Chord, Ending?)? = none
 
 pub live tonight = perform(@cues)
 
@@ -73,6 +76,8 @@ pub fn toggle(job: Job, singer: Singer) {
 }
 
 pub fn ask_about(rift: Rift) { @advice[rift] = advise(rift, @tonight) }
+
+pub fn ask_for(chord: Chord) { @chord_advice = (chord, ending_on(chord, @tonight)) }
 
 pub fn chalk_in(cue: Cue) { @draft = cue }
 
@@ -113,6 +118,9 @@ fn stop_listening(next_draft: Cue) {
   voices.hush()
 }
 
-fn forget_answers() { @advice.clear() }
+fn forget_answers() {
+  @advice.clear()
+  @chord_advice = none
+}
 
 fn save() { @saved.set(SavedEvening { cues: @cues }) }

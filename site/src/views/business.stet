@@ -3,15 +3,17 @@ import ../chalk/figure { Faces }
 import ../chalk/token { NewsName }
 import ../concert
 import ../rules/cast { Singer }
+import ../rules/evening { verse_count }
 import ../rules/rifts { Rift }
 import ../rules/standing { Standing, standing_of }
 import ../story/people { listed }
 import ../story/quarrels
 import ./help
-import ./prompt_box { RiftPrompter }
+import ./prompt_box { ChordPrompter, RiftPrompter }
 
 pub view Business() {
   if concert.tonight.verses_sung() == 0 { <help.Prologue/> }
+  if concert.stage == :choosing and concert.verse == verse_count - 1 { <ChordPrompter/> }
   <ul class="business">
     for rift in Rift.all { <Entry rift={rift}/> }
   </ul>

@@ -16,6 +16,7 @@ test "the rules open and close, and the keys that they mention work" {
   tab = open_muted()
   tab.click("How to play")
   expect tab.has_text(role(:dialog), "The keys 1, 2 and 3 choose a job.")
+  expect tab.texts(css("dt")).has("Prompter")
   tab.click("Close")
   tab.press("3")
   pick(tab, :gus)

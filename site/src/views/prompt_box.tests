@@ -1,5 +1,5 @@
 import test_tabs { BrowserTab, css, role }
-import ../helpers { choose, conduct, head_of, open_after, open_muted }
+import ../helpers { choose, head_of, open_after, open_muted }
 import ../rules/rehearsals { good_start }
 
 with test_tabs
@@ -147,4 +147,88 @@ fn hold_on_next(tab: BrowserTab, label: Str, key: Str) {
   tab.key_repeat(key)
   tab.key_up(key)
   expect tab.is_focused(role(:button, label))
+}
+
+fn ask_for(tab: BrowserTab, label: Str) -> List<Text> {
+  tab.click(role(:button, label))
+  expect tab.texts(css(".last-verse .proviso")) == ["To end on {label}:"]
+  answer(tab)
+}
+
+fn marked(tab: BrowserTab) -> List<Chord> {
+  starred = tab.texts(css(".chords [aria-describedby=lacking]:has(.star)"))
+  Chord.all.filter(it => starred.any(text => text.starts_with(it.label)))
+}
+
+test "a chord that no jobs end on has nothing to chalk in" {
+  tab = open_after([Cue {}; 4])
+  expect answer(tab) == []
+  choose(tab, Cue { solo: :pip })
+  expect ask_for(tab, "E minor")
+    == ["Verse 5: Let Barnaby go.", "The evening will end with 1 mended."]
+  expect tab.is_visible("Chalk it in")
+  expect ask_for(tab, "G major") == ["There's no way from here."]
+  expect not tab.is_visible("Chalk it in")
+}
+
+test "asking for chords pastes nothing in, and singing one takes its mark away" {
+  tab = open_after(good_start)
+  before = saved(tab)
+  seven = "The evening will end with 7 mended."
+  expect ask_for(tab, "A minor") == ["Verse 5: Let Barnaby go.", seven]
+  expect ask_for(tab, "C major") == ["Verse 5: Solo for Pip. Let Barnaby go.", seven]
+  expect ask_for(tab, "D minor")[1] == "The evening will end with 6 mended."
+  expect ask_for(tab, "F major")
+    == ["Verse 5: Solo for Cedric. Cake to Pip. Let Barnaby go.", seven]
+  expect saved(tab) == before and marked(tab) == Chord.all
+  expect not tab.screen().contains("The Kitchen Party")
+
+  for label in ["Chalk it in", "Sing verse 5", "Hold the last chord"] { tab.click(label) }
+  expect tab.texts(css(".afterparty h2")) == ["The Kitchen Party"]
+  expect tab.texts(css(".tally")) == ["Verse 5 of 5 · 7 mended"]
+
+  tab.click("Another evening")
+  for _ in 0..8 {
+    tab.click("Unfinished business")
+    expect tab.count(css(".chords")) == 0
+    tab.click(css("#baton"))
+  }
+
+  expect marked(tab) == Chord.all.filter(it => it != :f_major) and answer(tab) == []
+}
+
+test "a chord's answer stays while jobs change, and goes with the verse" {
+  tab = open_after(good_start)
+  way = ask_for(tab, "A minor")
+  choose(tab, Cue { solo: :dot })
+  expect answer(tab) == way
+  steps: List<List<Text>> = [
+    ["Sing verse 5", "Back a verse"],
+    ["Back a verse", "Sing verse 4", "On to verse 5"],
+  ]
+  for label in each(steps) { tab.click(label) }
+  expect tab.count(css(".chords button")) == 7 and answer(tab) == []
+}
+
+test "the keyboard reaches every chord, and then the way" {
+  tab = open_after(good_start)
+  tab.focus(role(:button, "C major"))
+  for it in Chord.all[1..] { hold_on_next(tab, it.label, "enter") }
+  tab.press("shift+tab")
+  tab.press("space")
+  tab.press("tab")
+  hold_on_next(tab, "Chalk it in", "enter")
+  expect tab.texts(css(".holder")) == ["pick a singer", "nobody", "Barnaby"]
+}
+
+test "both kinds of answer fit a phone, and can be tapped" {
+  set_time_limit(120s)
+  tab = open_after([Cue {}; 4])
+  tab.resize(390, 800)
+  tab.tap("Ask the prompter")
+  tab.tap(role(:button, "E minor"))
+  tab.tap(css(".last-verse .answer button"))
+  expect tab.count(css(".answer")) == 2 and tab.texts(css("b.holder")) == ["Barnaby"]
+  expect not tab.overflows_horizontally(css("html"))
+    and not tab.overflows_horizontally(css(".leaf"))
 }
