@@ -23,7 +23,12 @@ pub fn Cue.job_of(self, singer: Singer) -> Job? {
   Job.all.first_where(job => @holder(job) == singer)
 }
 
-pub fn Cue.job_count(self) -> Int { Job.all.count(job => @holder(job) is not none) }
+pub fn Cue.job_count(self) -> Int {
+  claim result == [@solo, @fruitcake, @let_go].count(it => it is not none)
+  claim 0 <= result <= 3
+
+  Job.all.count(job => @holder(job) is not none)
+}
 
 // Gives the singer this job in place of any other, or takes it back if they have it already.
 pub fn Cue.toggled(self, job: Job, singer: Singer) -> Cue {
@@ -44,12 +49,37 @@ pub const holders: List<Singer?> = [none] + Singer.all.map(singer => some(singer
 
 // All that the conductor could choose, beginning with the cues that have the fewest jobs.
 pub fn all_cues() -> List<Cue> {
+  claim every cue: Cue { result.has(cue) }
+
   holders.flat_map(cues_letting_go).sorted_by(cue => cue.job_count())
 }
 
 pub fn cues_letting_go(let_go: Singer?) -> List<Cue> {
-  free = holders.filter(it => it is none or it != let_go)
-  free.flat_map(solo => free.filter_map(fruitcake => {
-    if solo is none or solo != fruitcake { some(Cue { solo, fruitcake, let_go }) } else { none }
-  }))
+  claim every cue: Cue {
+    if cue.let_go == let_go { result.has(cue) }
+  }
+
+  holders.flat_map(solo => cues_with(solo, let_go))
+}
+
+fn cues_with(solo: Singer?, let_go: Singer?) -> List<Cue> {
+  claim every cue: Cue {
+    if cue.solo == solo and cue.let_go == let_go { result.has(cue) }
+  }
+
+  if solo is not none and solo == let_go { return [] }
+  var cues = List<Cue>()
+  for at, fruitcake in holders {
+    invariant every cue: Cue {
+      if cue.solo == solo and cue.let_go == let_go and holders[..at].has(cue.fruitcake) {
+        cues.has(cue)
+      }
+    }
+
+    if fruitcake is none or (fruitcake != solo and fruitcake != let_go) {
+      cues.push(Cue { solo, fruitcake, let_go })
+    }
+  }
+
+  cues
 }

@@ -17,6 +17,8 @@ pub type Evening {
   pub readonly mendings: List<Mending>,
 }
   claim @formations.size <= verse_count
+  // The ties stay few, which tells a proof that any cue can be previewed.
+  claim @mendings.size <= 9 * @formations.size
   // Whoever whispered was in earshot, and had the news before that verse began.
   claim every it in @whispers {
     were_near(@formations, it.verse, it.teller, it.listener)
@@ -148,7 +150,7 @@ pub fn perform(cues: [Cue]) -> Evening {
   claim never panics
 
   var evening = Evening()
-  for cue in cues { evening.sing(cue) }
+  for cue in cues { evening = evening.after(cue) }
   evening
 }
 
@@ -165,6 +167,19 @@ pub proof fn each_cue_is_obeyed(cues: [Cue]) {
 
   spec earlier = perform(cues[..cues.size - 1])
   claim perform(cues).formations == earlier.formations + [earlier.preview(cues[cues.size - 1])]
+}
+
+// So what the prompter tries out with `after` is just what the page will perform.
+pub proof fn performing_another_cue_is_singing_it(cues: [Cue]) {
+  require 1 <= cues.size <= verse_count
+
+  spec earlier = cues[..cues.size - 1]
+  claim perform(cues) == perform(earlier).after(cues[cues.size - 1])
+
+  // The two performances agree verse by verse.
+  prove every sung in 0..cues.size {
+    perform.given(cues).after(sung).evening == perform.given(earlier).after(sung).evening
+  }
 }
 
 // The hall's two doors are opened in turn.
@@ -262,6 +277,10 @@ pub fn Evening.sing(edit self, cue: Cue) {
 // How the evening would stand if this cue were sung next.
 pub fn Evening.after(self, cue: Cue) -> Evening {
   require not @is_over()
+  claim never panics
+  claim result.formations == @formations + [@preview(cue)] and result.carries_on_from(self)
+  claim result.verses_sung() == @verses_sung() + 1
+  claim every it in result.whispers { @whispers.has(it) or it.verse == @verses_sung() }
 
   var later = copy self
   later.sing(cue)
@@ -273,7 +292,7 @@ fn reconcile(edit mendings: List<Mending>, verse: Int, formation: Formation, whi
   proved require every it in whispers { it.verse <= verse }
   proved require not has_both_proposals(mendings) and is_each_mended_once(mendings)
   claim not has_both_proposals(mendings) and is_each_mended_once(mendings)
-  claim begins_with(mendings, old mendings)
+  claim begins_with(mendings, old mendings) and mendings.size <= (old mendings).size + 9
   claim every it in mendings {
     (old mendings).has(it)
       or (it.verse == verse
@@ -286,6 +305,7 @@ fn reconcile(edit mendings: List<Mending>, verse: Int, formation: Formation, whi
   }
 
   for at, rift in Rift.all {
+    invariant mendings.size <= (old mendings).size + at
     invariant every it in Rift.all[..at] {
       if is_ripe(it, formation, whispers) { is_settled(mendings, it) }
     }

@@ -44,6 +44,26 @@ pub fn Formation.levelled(self) -> Formation {
   Formation { spots: @spots.map(spot => Spot { column: spot.column, pitch: 0 }) }
 }
 
+// Whoever has the solo and the fruitcake, nobody ends up nearer than if the choir were level.
+pub proof fn levelling_keeps_everyone_in_earshot(
+  start: Formation,
+  cue: Cue,
+  ties: [Tie],
+  draught: Draught,
+) {
+  spec moved = start.moved(cue, ties, draught)
+  spec level = start.moved(Cue { let_go: cue.let_go }, ties, draught).levelled()
+  claim every a: Singer {
+    every b: Singer {
+      if moved.can_talk(a, b) { level.can_talk(a, b) }
+    }
+  }
+
+  prove every it: Singer {
+    level.spot(it).column == moved.spot(it).column and level.spot(it).pitch == 0
+  }
+}
+
 // The groups that the dotted lines join, each with its singers in order from left to right.
 pub fn Formation.huddles(self) -> List<List<Singer>> {
   var huddles = List<List<Singer>>()

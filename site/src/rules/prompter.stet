@@ -2,10 +2,12 @@
 import ./cast { Singer }
 import ./chord { Chord, chord_of }
 import ./cue { Cue, all_cues, cues_letting_go, holders }
-import ./evening { Evening, verse_count }
-import ./formation { Formation }
+import ./evening { Evening, a_rift_is_mended_only_after_its_forerunner, draught_in, verse_count }
+import ./formation { Formation, levelling_keeps_everyone_in_earshot }
 import ./rifts { Rift }
-import ./standing { standing_of }
+import ./standing { a_lost_rift_is_never_mended, standing_of }
+
+part proofs/prompter
 
 // The cues for this verse and perhaps the next, and the rifts that singing them would lose.
 pub data Way { first: Cue, second: Cue?, cost: List<Rift> }
@@ -18,6 +20,31 @@ pub data Ending { cue: Cue, mended: Int }
 
 pub fn advise(rift: Rift, evening: Evening) -> Advice {
   require not evening.is_over() and not evening.is_mended(rift)
+
+  // A way, sung as it's given, mends the rift at just the cost that it names.
+  claim if result is :way(way) { does_as_it_says(way, rift, evening) }
+
+  // If any jobs mend it in this verse, so does the way, and with no more of them.
+  claim every cue: Cue {
+    if mends(rift, evening, cue) {
+      result is :way(way) and way.second is none and way.first.job_count() <= cue.job_count()
+    }
+  }
+
+  // If any mend it in two verses, there's a way that's shorter, or else has no more jobs.
+  claim every first: Cue {
+    every second: Cue {
+      if mends_in_two(rift, evening, first, second) {
+        result is :way(way)
+          and if way.second is some(last) {
+            way.first.job_count() + last.job_count() <= first.job_count() + second.job_count()
+          }
+      }
+    }
+  }
+
+  // It only says that there's no way once it has looked as far as the fifth verse.
+  claim if result is not :way(_) { (result == :no_way) == (evening.verses_sung() >= 3) }
 
   if mending_cue(rift, evening, 3) is some(first) {
     return :way(Way { first, second: none, cost: lost_between(evening, evening.after(first)) })
@@ -32,11 +59,52 @@ pub fn advise(rift: Rift, evening: Evening) -> Advice {
   if verses_left > 2 { :not_soon } else { :no_way }
 }
 
+// `after` never panics, so `returns` only leaves out running out of memory.
+spec fn mends(rift: Rift, evening: Evening, cue: Cue) -> Bool {
+  not evening.is_over() and evening.after(cue) returns _ and evening.after(cue).is_mended(rift)
+}
+
+spec fn mends_in_two(rift: Rift, evening: Evening, first: Cue, second: Cue) -> Bool {
+  not evening.is_over()
+    and evening.after(first) returns _
+    and mends(rift, evening.after(first), second)
+}
+
+spec fn does_as_it_says(way: Way, rift: Rift, now: Evening) -> Bool {
+  if way.second is some(second) {
+    mends_in_two(rift, now, way.first, second)
+      and is_cost(way.cost, now, now.after(way.first).after(second))
+  } else {
+    mends(rift, now, way.first) and is_cost(way.cost, now, now.after(way.first))
+  }
+}
+
+spec fn is_cost(cost: [Rift], now: Evening, later: Evening) -> Bool {
+  every it: Rift {
+    cost.has(it) == (not standing_of(it, now).is_lost() and standing_of(it, later).is_lost())
+  }
+}
+
 pub fn ending_on(chord: Chord, evening: Evening) -> Ending? {
   require evening.verses_sung() == verse_count - 1
 
+  // The jobs end on the chord, with as many mended as it says.
+  claim if result is some(it) {
+    ends_on(chord, evening, it.cue) and it.mended == evening.after(it.cue).mendings.size
+  }
+
+  // If any jobs end on the chord, these mend more, or else as many with no more jobs.
+  claim every cue: Cue {
+    if ends_on(chord, evening, cue) { is_no_worse(result, evening, cue) }
+  }
+
   var best: Ending? = none
-  for cue in all_cues() {
+  cues = all_cues()
+  for at, cue in cues {
+    invariant every it in cues[..at] {
+      if ends_on(chord, evening, it) { is_no_worse(best, evening, it) }
+    }
+
     if chord_of(evening.preview(cue)) != chord { continue }
     ending = Ending { cue, mended: evening.after(cue).mendings.size }
     if best is some(rival) and not ending.beats(rival) { continue }
@@ -46,18 +114,54 @@ pub fn ending_on(chord: Chord, evening: Evening) -> Ending? {
   best
 }
 
+spec fn ends_on(chord: Chord, evening: Evening, cue: Cue) -> Bool {
+  not evening.is_over()
+    and evening.after(cue) returns _
+    and chord_of(evening.after(cue).formation()) == chord
+}
+
+spec fn is_no_worse(ending: Ending?, evening: Evening, cue: Cue) -> Bool {
+  mended = evening.after(cue).mendings.size
+  ending is some(it)
+    and (it.mended > mended or (it.mended == mended and it.cue.job_count() <= cue.job_count()))
+}
+
 fn Ending.beats(self, rival: Ending) -> Bool {
   @mended > rival.mended or (@mended == rival.mended and @cue.job_count() < rival.cue.job_count())
 }
 
 fn lost_between(now: Evening, later: Evening) -> List<Rift> {
+  claim is_cost(result, now, later)
+
   Rift.all.filter(it => standing_of(it, later).is_lost() and not standing_of(it, now).is_lost())
 }
 
 // The two cues with the fewest jobs between them, of those that mend the rift in the second verse.
 fn mending_pair(rift: Rift, evening: Evening) -> (Cue, Cue)? {
+  proved require evening.verses_sung() + 2 <= verse_count
+  proved require every cue: Cue { not mends(rift, evening, cue) }
+  claim if result is some((first, second)) { mends_in_two(rift, evening, first, second) }
+  claim every first: Cue {
+    every second: Cue {
+      if mends_in_two(rift, evening, first, second) {
+        result is some((a, b))
+          and a.job_count() + b.job_count() <= first.job_count() + second.job_count()
+      }
+    }
+  }
+
   var best: (Cue, Cue)? = none, most_jobs = 6
-  for first in all_cues() {
+  cues = all_cues()
+  for at, first in cues {
+    invariant most_jobs == if best is some((a, b)) { a.job_count() + b.job_count() - 1 } else { 6 }
+    invariant every tried in cues[..at] {
+      every next: Cue {
+        if mends_in_two(rift, evening, tried, next) {
+          tried.job_count() + next.job_count() > most_jobs
+        }
+      }
+    }
+
     if first.job_count() > most_jobs { continue }
     second = mending_cue(rift, evening.after(first), most_jobs - first.job_count()) else continue
     best = (first, second)
@@ -70,13 +174,40 @@ fn mending_pair(rift: Rift, evening: Evening) -> (Cue, Cue)? {
 // The cue with the fewest jobs, of those that mend the rift in this verse within the limit. Two
 // verses have three million pairs of cues, so only a cue that looks as if it will work is sung.
 fn mending_cue(rift: Rift, evening: Evening, job_limit: Int) -> Cue? {
-  if standing_of(rift, evening) is not (:unheard(_) | :apart) { return none }
+  proved require not evening.is_over() and not evening.is_mended(rift)
+  claim if result is some(it) { mends(rift, evening, it) and it.job_count() <= job_limit }
+  claim every cue: Cue {
+    if mends(rift, evening, cue) and cue.job_count() <= job_limit {
+      result is some(it) and it.job_count() <= cue.job_count()
+    }
+  }
+
   knowers = Singer.all.filter(it => evening.knows(it, rift.news))
+  prove every cue: Cue {
+    if mends(rift, evening, cue) { looks_promising(rift, knowers, evening, cue) }
+  } by {
+    no_mending_cue_is_passed_over(rift, knowers, evening, cue)
+  }
+
+  if standing_of(rift, evening) is not (:unheard(_) | :apart) { return none }
   var best: Cue? = none, most_jobs = job_limit
-  for let_go in holders {
+  for done, let_go in holders {
+    invariant most_jobs == if best is some(it) { it.job_count() - 1 } else { job_limit }
+    invariant every it: Cue {
+      if holders[..done].has(it.let_go) and mends(rift, evening, it) { it.job_count() > most_jobs }
+    }
+
     // The other two jobs only change heights, and can do no better than to bring everyone level.
     if not is_in_reach(rift, knowers, evening.preview(Cue { let_go }).levelled()) { continue }
-    for cue in cues_letting_go(let_go) {
+    cues = cues_letting_go(let_go)
+    spec earlier_limit = most_jobs
+    for at, cue in cues {
+      invariant most_jobs <= earlier_limit
+      invariant most_jobs == if best is some(it) { it.job_count() - 1 } else { job_limit }
+      invariant every it in cues[..at] {
+        if mends(rift, evening, it) { it.job_count() > most_jobs }
+      }
+
       if cue.job_count() <= most_jobs
           and is_in_reach(rift, knowers, evening.preview(cue))
           and evening.after(cue).is_mended(rift) {
