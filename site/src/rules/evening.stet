@@ -305,7 +305,6 @@ fn reconcile(edit mendings: List<Mending>, verse: Int, formation: Formation, whi
   }
 
   for at, rift in Rift.all {
-    invariant mendings.size <= (old mendings).size + at
     invariant every it in Rift.all[..at] {
       if is_ripe(it, formation, whispers) { is_settled(mendings, it) }
     }

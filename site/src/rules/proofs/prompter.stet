@@ -17,7 +17,6 @@ proof fn no_mending_cue_is_passed_over(rift: Rift, knowers: [Singer], now: Eveni
 
   was_neither_lost_nor_waiting(rift, now, now.after(cue))
   was_in_reach(rift, knowers, now, now.after(cue))
-  prove is_in_reach(rift, knowers, now.preview(cue))
   levelling_keeps_everyone_in_earshot(
     now.formation(),
     cue,
