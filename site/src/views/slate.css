@@ -1,4 +1,6 @@
 .slate {
+  position: relative;
+  container-type: inline-size;
   border: 10px solid var(--wood);
   border-radius: 12px 12px 0 0;
   background:
@@ -33,7 +35,12 @@
 
 .caption i { color: var(--dust); }
 
-.chord-name { color: var(--gold); }
+.chord-name { display: block; width: 9rem; margin-inline: auto; color: var(--gold); pointer-events: none; }
+
+/* Where the whole drawing fits, nothing can slide under its corner, so the name goes there. */
+@container (width >= 36rem) {
+  .chord-name { position: absolute; top: 0; right: 0; width: calc(100% * 240 / 1110); }
+}
 
 .wind { color: var(--dust); }
 .wind path { fill: none; stroke: currentColor; stroke-width: 2; stroke-linecap: round; }

@@ -17,11 +17,11 @@ pub view Slate() {
   live formation = concert.outlook.formation()
 
   <div class="slate">
+    <ChordName formation={@formation}/>
     <div class="scroller">
       <svg class="drawing" viewBox="0 -44 1110 714" role="group" aria-label="The rehearsal slate">
         <Scenery/>
         if concert.stage == :choosing { <Wind draught={draught_in(concert.verse)}/> }
-        <ChordName formation={@formation}/>
         if concert.stage == :party {
           <Finale formation={@formation}/>
         } else {
@@ -58,12 +58,18 @@ view Wind(draught: Draught) {
   </g>
 }
 
+// This is a drawing of its own, so that it stays put when the rest of the slate is slid.
 view ChordName(formation: Formation) {
   live sounding = chord_of(formation)
 
-  <g class="chord-name" role="img" aria-label="The choir is sounding {@sounding.label}">
-    <Chalked text={@sounding.label} x={990} y={-2} scale={2.2}/>
-  </g>
+  <svg
+    class="chord-name"
+    viewBox="0 0 240 50"
+    role="img"
+    aria-label="The choir is sounding {@sounding.label}"
+  >
+    <Chalked text={@sounding.label} x={120} y={42} scale={2.2}/>
+  </svg>
 }
 
 view Earshot(spot: Spot) {

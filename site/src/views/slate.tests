@@ -167,3 +167,16 @@ test "a tie is slack in the verse that makes it, since it hasn't tugged anyone" 
   expect tab.count(css(".tie[data-pair='iris barnaby']")) == 1
   expect head_of(tab, :barnaby) == (470, 190) and tab.count(css(".taut")) == 0
 }
+
+test "the chord's name stays in sight on a phone, wherever the slate is slid" {
+  set_time_limit(120s)
+  tab = open_muted()
+  tab.resize(390, 800)
+  for slide in [0.0, 100.0, 1000.0] {
+    tab.scroll_by(css(".scroller"), slide, 0.0)
+    (name, drawing) = (tab.bounding_box(css(".chord-name")), tab.bounding_box(css(".drawing")))
+    expect (drawing.x < 0.0) == (slide > 0.0)
+    expect name.x >= 0.0 and name.width > 100.0 and name.x + name.width <= 390.0
+    expect name.y >= 0.0 and name.y + name.height <= drawing.y
+  }
+}
