@@ -1,6 +1,7 @@
 // The rehearsal slate, which shows where everyone hangs and who can whisper to whom.
 import ../chalk/lettering { Chalked }
 import ../chalk/scenery { Scenery }
+import ../chalk/slur
 import ../concert
 import ../rules/cast { Singer, Tie }
 import ../rules/chord { chord_of }
@@ -82,7 +83,7 @@ view Ties(formation: Formation) {
       class="tie"
       class.taut={is_tugging(tie)}
       data-pair="{tie.one.name} {tie.other.name}"
-      d={slur(formation.spot(tie.one), formation.spot(tie.other))}
+      d={slur.outline(tie, formation)}
     />
   }
 }
@@ -104,12 +105,4 @@ view WhisperLines(formation: Formation) {
       />
     }
   }
-}
-
-// A musician's tie, which arches from head to head and is thickest in the middle.
-fn slur(from: Spot, to: Spot) -> Text {
-  (start_y, end_y) = (from.y() - 24, to.y() - 24)
-  middle_x = (from.x() + to.x()) / 2
-  peak = min(start_y, end_y) - 36 - (from.x() - to.x()).abs() / 6
-  "M{from.x()} {start_y}Q{middle_x} {peak} {to.x()} {end_y}Q{middle_x} {peak - 9} {from.x()} {start_y}"
 }

@@ -180,3 +180,11 @@ test "the chord's name stays in sight on a phone, wherever the slate is slid" {
     expect name.y >= 0.0 and name.y + name.height <= drawing.y
   }
 }
+
+test "Cedric and Felix's tie hangs below Noor, and her own arches to Maud" {
+  tab = open_muted()
+  expect tab.attribute(css(tie_between(:cedric, :felix)), "d")
+    == "M150 454Q270 610 390 534Q270 619 150 454"
+  expect tab.attribute(css(tie_between(:noor, :maud)), "d")
+    == "M310 326Q430 250 550 366Q430 241 310 326"
+}
