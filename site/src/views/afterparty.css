@@ -8,6 +8,7 @@ p { margin: 0.5rem 0; }
 .basses { padding: 0.4rem 0.6rem; border-radius: 6px; background: #d7e8f5; }
 .epilogue { padding-left: 0.7rem; border-left: 3px solid var(--rose); }
 
-.huddle { display: grid; grid-template-columns: minmax(0, 1fr); justify-items: start; gap: 0.3rem 0.6rem; padding-block: 0.55rem; border-top: 1px solid var(--rule); }
-.huddle.alone { grid-template-columns: auto 1fr; align-items: center; }
+.huddle { display: grid; gap: 0.3rem; padding-block: 0.55rem; border-top: 1px solid var(--rule); }
+h3 + .huddle { border-top: 0; }
 .huddle p { margin: 0; font-size: 0.96rem; }
+.night { display: flex; gap: 0.6rem; align-items: center; line-height: 1.25; }

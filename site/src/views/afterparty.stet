@@ -16,12 +16,13 @@ pub view Afterparty(evening: Evening) {
     <p class="harmony">{party.harmony(@last_chord, @formation)}</p>
     <p>{party.opening(@last_chord)}</p>
     if are_basses_in_rafters(@formation) { <p class="basses">{party.basses_in_rafters}</p> }
-    for at, huddle in @formation.huddles() key at {
-      <Huddle singers={huddle} formation={@formation} last_chord={@last_chord}/>
-    }
-    <h3><Squeaky text="And Afterwards"/></h3>
+    if not evening.mendings.is_empty() { <h3><Squeaky text="And Afterwards"/></h3> }
     for mending in evening.mendings key mending.rift {
       <p class="epilogue">{party.epilogue(mending.rift)}</p>
+    }
+    <h3><Squeaky text="How They Came Down"/></h3>
+    for at, huddle in @formation.huddles() key at {
+      <Huddle singers={huddle} formation={@formation} last_chord={@last_chord}/>
     }
     <p class="farewell">
       if evening.mendings.is_empty() {
@@ -34,13 +35,13 @@ pub view Afterparty(evening: Evening) {
 }
 
 view Huddle(singers: [Singer], formation: Formation, last_chord: Chord) {
-  <div class="huddle" class.alone={singers.size == 1}>
-    <Faces singers={singers}/>
-    <p>
-      <b>{party.landing(singers, formation)}</b>
-      for singer in singers {
-        " {party.night_of(singer, last_chord.has(formation.spot(singer).pitch))}"
-      }
-    </p>
+  <div class="huddle">
+    <p><b>{party.landing(singers, formation)}</b></p>
+    for singer in singers {
+      <p class="night">
+        <Faces singers={[singer]}/>
+        {party.night_of(singer, last_chord.has(formation.spot(singer).pitch))}
+      </p>
+    }
   </div>
 }

@@ -2,6 +2,7 @@ import test_tabs { BrowserTab, css, role }
 import ../helpers { conduct, head_of, open_muted }
 import ../rules/cue { Cue }
 import ../rules/pencil
+import ../rules/rehearsals
 
 with test_tabs
 
@@ -65,4 +66,14 @@ test "another evening puts everyone back" {
   tab.click("Another evening")
   expect tab.texts(css(".tally")) == ["Verse 1 of 5 · 0 mended"]
   expect head_of(tab, :barnaby) == (230, 190) and tab.count(css(".tie")) == 3
+}
+
+test "twelve who come down together get a line each, after the epilogues" {
+  tab = party_after(rehearsals.seven_mended)
+  nights = tab.texts(css(".night"))
+  expect tab.count(css(".huddle")) == 1 and tab.count(css(".night .faces")) == 12
+  expect Singer.all.all(singer => nights.count(it => it.starts_with(singer.label)) == 1)
+  expect tab.count(css(".epilogue")) == 7
+  expect tab.texts(css(".epilogue, .huddle p"))
+    == tab.texts(css(".epilogue")) + tab.texts(css(".huddle b")) + nights
 }
