@@ -232,3 +232,20 @@ test "both kinds of answer fit a phone, and can be tapped" {
   expect not tab.overflows_horizontally(css("html"))
     and not tab.overflows_horizontally(css(".leaf"))
 }
+
+// A search for slow questions ended at this one, so it's the one to give to `stet profile`.
+test "the slowest way that's known, chalked in and sung, mends its rift at the cost that was named" {
+  tab = open_after([
+    Cue { solo: :pip, fruitcake: :dot, let_go: :otto },
+    Cue { solo: :otto, fruitcake: :dot, let_go: :iris },
+  ])
+  lost_before = tab.texts(css(".lost .title"))
+  [_, second, cost] = ask(tab, :letter) else panic("the way has another shape")
+  for label in ["Chalk it in", "Sing verse 3", "On to verse 4"] { tab.click(label) }
+  expect ask(tab, :letter)[0] == second
+  for label in ["Chalk it in", "Sing verse 4", "On to verse 5"] { tab.click(label) }
+
+  expect tab.texts(css("li[data-rift=letter] .standing")) == ["♥ Mended."]
+  expect tab.texts(css(".lost .title")).filter(it => not lost_before.has(it))
+    == tab.texts(css(".title")).filter(it => cost.contains(it))
+}
