@@ -18,7 +18,7 @@ Before each verse, choose a job on the ledge (or press 1, 2 or 3), and pick a si
 
 Dotted lines join those who can whisper, and news crosses one line in a verse. The slate shows what will happen before you sing, and the programme says what each pair needs in order to make it up. Where everyone ends makes one of seven chords, and the party is told from it.
 
-You can go back a verse at any time, and each rift has a pencil note if you're stuck. The browser keeps the verses that you've sung, and a scrapbook of all that you've found.
+You can go back a verse at any time, and if you're stuck, each rift has a pencil note that starts from the top, and a prompter who starts from where you are. The browser keeps the verses that you've sung, and a scrapbook of all that you've found.
 
 ## The prompter
 
@@ -37,6 +37,9 @@ The prompter starts from the verses that have been sung, ignores unsung jobs, an
 - What's said in a scene isn't a whisper. Kofi gives Dot the recipe in theirs, but she isn't recorded as knowing it, and may be told it again.
 - The programme's "Too late" counts verses, and not distance. So it may still offer a rift for which the prompter has no way.
 - A party goes in the scrapbook as the fifth verse is sung, even if you go back without reading it.
+- A tie arches over its pair, unless it would run through fewer other singers by hanging under them. In a crowd it may still pass behind someone.
+- The chord's name is in the slate's corner, or on a line above the drawing if that has to be slid.
+- The party tells the epilogues first, and then the landings, with a line for each singer.
 
 ## The rules that it keeps
 
@@ -68,6 +71,13 @@ The proofs are in site/src/rules, and stop at two places. They take the story's 
 - Proved: when "The news has arrived", it has, the pair are out of earshot, and meeting in any later verse mends the rift. Those who "must hear" are just those who still have to. "Mended" is said of just the mended rifts, and a forerunner, telltale or accepted suitor that's named is a real one. "It needed" blames only a forerunner that's lost.
 - Only tested: the words that the page shows for each of those, and its promises and warnings about the verse that's being chosen.
 
+**The prompter's ways do just what it says, and it never denies one that it could have seen.**
+- Proved: a way for a rift, sung as given, mends it by the fifth verse, and its cost is exactly the rifts that are then newly called lost. Jobs for a chord end on that chord, with just as many mended as it says.
+- Proved: if any jobs mend the rift in this verse or the next, there's a way, and none has fewer verses, or as many verses and fewer jobs. If any jobs end on the chord, there's an answer, and none mends more, or as many with fewer jobs. A rift has "no way" only once the prompter has looked as far as verse 5.
+- Proved: trying a cue out gives the same evening that the page performs once it's sung.
+- Only tested: when the prompter is offered, the words of its answers, when they go, the marks on the chords, "Chalk it in", and that asking saves nothing.
+- Only measured: that an answer comes within two seconds. Nothing is worked out until it's asked for. The slowest of some 19,000 questions, most of them from a search for slow ones, took 0.35 s in Chromium on the build machine, and a chord took under 0.1 s. `stet profile site/src/views/prompt_box.tests --only slowest` times it again.
+
 **The jobs and ties move people as "How to play" says.**
 - Proved: the solo lifts three steps, the fruitcake sinks three, and each tugs its holder's friends one step. Those add up, and stop at the ceiling and the floor, so no friendship can cancel a job. The ties are just the old friendships and the pairs who have made it up.
 - Proved: whoever is let go drifts three places or to the wall, rightward in the first, third and fifth verses and leftward in the others. The rest keep their order and shuffle a place at most. No two singers ever share a column.
@@ -84,11 +94,11 @@ The story so far, the hearts, the badges, the news that crosses the slate, the p
 
 | In site/src | What it has |
 |-|-|
-| rules/ | The game and its claims, with no vars or views. Start at evening.stet |
+| rules/ | The game, the prompter and their claims, with no vars or views. Start at evening.stet |
 | story/ | The carol, the scenes and the party |
 | chalk/ | The drawings, and the squeaky alphabet |
 | music/ | The score, and the voice that sings it |
-| views/ | The slate, the ledge, the programme and the dialogs |
+| views/ | The slate, the ledge, the programme, the prompt box and the dialogs |
 | concert.stet, scrapbook.stet | The state, and what's saved |
 
 The page uses Stet's look, icons, dialogs, tabs and shortcuts. It leaves out tooltips, which would cover the very neighbours that you're looking for, so the slate has a caption. It leaves out toasts, since the story should stay to be read, and extra/undo, since an evening is a list of cues and going back just drops the last.

@@ -54,7 +54,7 @@ pub view Rules() {
     </dd>
     <dt>"Prompter"</dt>
     <dd>
-      "Open a rift in the programme and ask the prompter, who starts from the verses that you've sung and looks at this one and the next. You get the shortest way, if there is one, and the rifts that it would cost. Before verse 5 you can also ask for a chord, and get the jobs that end on it with the most mended. “Chalk it in” swaps your jobs for the prompter's, and you can still change them before you sing."
+      "Open a rift in the programme and ask the prompter, who starts from the verses that you've sung and looks at this one and the next. You get the shortest way, if there is one, and the rifts that it would cost. When verse 5 is next, you can also ask for a chord, and get the jobs that end on it with the most mended. “Chalk it in” swaps your jobs for the prompter's, and you can still change them before you sing."
     </dd>
   </dl>
   <p>
