@@ -9,6 +9,10 @@ A story game for the browser. The parade's goose has sighed its helium into the 
 
 It's written in Stet, whose pages are experimental. This one has only been tried in Chromium.
 
+## A question for the owner
+
+**Should a pair who come down together without their news get some other line?** Six of the seven near-miss lines show someone acting on the rift's news, and SPEC.md says that nobody acts on news that hasn't reached them. So such a line is left out until they've heard it, though the ticket makes no such exception. For example, if Dot is let go in verse 2 and there are no other jobs, she comes down with Maud, but neither has heard of the cold tea, and nothing is said of it. To tell those too, each rift would need a second line that relies on no news.
+
 ## How to play
 
 Before each verse, choose a job on the ledge (or press 1, 2 or 3), and pick a singer.
@@ -30,6 +34,14 @@ The prompter starts from the verses that have been sung, ignores unsung jobs, an
 - **An answer stays** until you sing, go back, start again or reload. Each rift keeps its own, and shows it whenever it's open. Of the chords, only the latest one asked for is shown.
 - The same question after the same verses always gets the same answer, and asking changes neither the evening nor the scrapbook.
 
+## Near misses
+
+A rift is a near miss when it's left unmended and its pair come down together, in one landing. The party tells these under "So Nearly", in the programme's order and with the pair's faces, and leaves out the heading if there's nothing to tell. The two proposals have none.
+
+- **A line is told only if whoever acts in it has the rift's news,** from anyone. Winifred must have heard who tied the goose, Gus what the goat ate, both Maud and Dot the lost ingredient, Kofi the honey wassail, Pip what's behind the clock, and Maud what labels the leeks. Barnaby acts on his own apology, so he needs to hear nothing.
+- No rift gets both an epilogue and a near miss.
+- A near miss mends nothing. The tally, the ties, the chord and the scrapbook take no notice of it.
+
 ## Smaller rules
 
 - The browser keeps one evening, the one that was saved last. If you sing in a second tab and reload the first, the first evening is gone. The scrapbook keeps what both found.
@@ -39,7 +51,9 @@ The prompter starts from the verses that have been sung, ignores unsung jobs, an
 - A party goes in the scrapbook as the fifth verse is sung, even if you go back without reading it.
 - A tie arches over its pair, unless it would run through fewer other singers by hanging under them. In a crowd it may still pass behind someone.
 - The chord's name is in the slate's corner, or on a line above the drawing if that has to be slid.
-- The party tells the epilogues first, and then the landings, with a line for each singer.
+- The party tells the epilogues first, then the near misses, and then the landings, with a line for each singer.
+- Before verse 1, a phone shows the tip about letting Barnaby go just above the jobs, so that both are on a first screen of 390 by 800. A wider screen has it in the programme.
+- The audience sits below the name of a singer who is at the floor.
 
 ## The rules that it keeps
 
