@@ -192,3 +192,21 @@ pub fn Model.known_and_useful(self, then: Model) -> List<(Singer, News)> {
     .filter(news => not then.is_held_back(news))
     .flat_map(news => Singer.all.filter(it => @knows(it, news)).map(it => (it, news)))
 }
+
+// The rifts under "So Nearly". Barnaby's is the only line in which nobody uses what they were told.
+pub fn Model.near_misses(self) -> List<Rift> {
+  programme: List<Rift> = [:duet, :knot, :marrow, :fruitcake, :punch, :letter, :rota]
+  programme.filter(
+    it => not @mended.has(it) and @land_together(it) and (it == :duet or @uninformed(it).is_empty())
+  )
+}
+
+pub fn Model.land_together(self, rift: Rift) -> Bool {
+  (one, other) = pair_in(rift)
+  var landing: List<Singer> = [one]
+  for _ in @order {
+    landing = @order.filter(it => landing.any(member => member == it or @are_near(member, it)))
+  }
+
+  landing.has(other)
+}

@@ -31,3 +31,15 @@ fn sung_out(rift: Rift) -> List<Cue> {
   cues.grow_by(verse_count - cues.size, Cue {})
   cues
 }
+
+// Evenings in which the rift's pair come down together, though somebody hasn't had its news.
+pub const unheard: List<(Rift, List<Cue>)> = [
+  (:knot, [Cue { let_go: :maud }, Cue {}, Cue {}, Cue {}, Cue { let_go: :iris }]),
+  (:marrow, [Cue {}, Cue {}, Cue {}, Cue { fruitcake: :iris }, Cue { let_go: :barnaby }]),
+  (:fruitcake, [Cue {}, Cue { let_go: :dot }, Cue {}, Cue {}, Cue {}]),
+  // Maud has heard this time, and Dot hasn't.
+  (:fruitcake, [Cue { solo: :kofi }, Cue {}, Cue { let_go: :cedric }, Cue {}, Cue { let_go: :gus }]),
+  (:punch, [Cue {}, Cue {}, Cue {}, Cue {}, Cue { fruitcake: :dot }]),
+  (:letter, [Cue {}, Cue {}, Cue {}, Cue { solo: :felix }, Cue { solo: :noor }]),
+  (:rota, [Cue {}, Cue {}, Cue {}, Cue { fruitcake: :iris }, Cue {}]),
+]
