@@ -1,8 +1,9 @@
-// The party, which is told from the last chord. Only a reconciliation's epilogue mentions any news,
-// so nobody here acts on something that they may not have heard.
+// The party, which is told from the last chord. Only the epilogues and the near misses mention any
+// news, and both wait for it, so nobody here acts on something that they may not have heard.
 import ../rules/cast { Singer }
 import ../rules/chord { Chord }
 import ../rules/formation { Formation }
+import ../rules/near_miss { NearMiss }
 import ../rules/rifts { Rift }
 import ./people { listed }
 
@@ -94,4 +95,15 @@ pub table epilogue(rift: Rift) -> Str {
   :rota      => "Iris and Maud do the flowers together. There's always one orange gladiolus."
   :wedding   => "Felix and Noor are married in June. The goat eats the bouquet."
   :voyage    => "A postcard comes from Kofi and Noor, slightly pecked. The puffins are all well."
+}
+
+// Whoever acts on the rift's news in one of these has to be among that near miss's `actors`.
+pub table so_nearly(miss: NearMiss) -> Str {
+  :duet      => "Barnaby gets as far as Iris's elbow, and offers it a mince pie."
+  :knot      => "Winifred leaves a book of knots in Otto's hat, open at the granny."
+  :marrow    => "Gus glares at the Hendersons' goat, and almost nods to Cedric."
+  :fruitcake => "Maud and Dot both reach for the cold tea, and both let go."
+  :punch     => "Kofi leaves honey and one clove by Dot's coat, unsigned."
+  :letter    => "Pip fetches her letter from behind the clock, and can't look at Felix."
+  :rota      => "Maud brings Iris a leek, label and all, and loses her nerve."
 }

@@ -8,6 +8,19 @@ p { margin: 0.5rem 0; }
 .basses { padding: 0.4rem 0.6rem; border-radius: 6px; background: #d7e8f5; }
 .epilogue { padding-left: 0.7rem; border-left: 3px solid var(--rose); }
 
+.near-miss {
+  display: flex;
+  gap: 0.6rem;
+  align-items: center;
+  padding: 0.4rem 0.5rem;
+  border: 1px dashed var(--faded-ink);
+  border-radius: 6px;
+  color: var(--faded-ink);
+  font-size: 0.96rem;
+  font-style: italic;
+  line-height: 1.25;
+}
+
 .huddle { display: grid; gap: 0.3rem; padding-block: 0.55rem; border-top: 1px solid var(--rule); }
 h3 + .huddle { border-top: 0; }
 .huddle p { margin: 0; font-size: 0.96rem; }

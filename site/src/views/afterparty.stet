@@ -5,11 +5,13 @@ import ../rules/cast { Singer }
 import ../rules/chord { Chord, are_basses_in_rafters, chord_of }
 import ../rules/evening { Evening }
 import ../rules/formation { Formation }
+import ../rules/near_miss { near_misses }
 import ../story/party
 
 pub view Afterparty(evening: Evening) {
   live formation = evening.formation()
   live last_chord = chord_of(@formation)
+  live misses = near_misses(evening)
 
   <article class="afterparty">
     <h2><Squeaky text={party.title(@last_chord)} rise={3.0}/></h2>
@@ -19,6 +21,13 @@ pub view Afterparty(evening: Evening) {
     if not evening.mendings.is_empty() { <h3><Squeaky text="And Afterwards"/></h3> }
     for mending in evening.mendings key mending.rift {
       <p class="epilogue">{party.epilogue(mending.rift)}</p>
+    }
+    if not @misses.is_empty() { <h3><Squeaky text="So Nearly"/></h3> }
+    for miss in @misses {
+      <p class="near-miss">
+        <Faces singers={[miss.rift.other, miss.rift.hearer]}/>
+        {party.so_nearly(miss)}
+      </p>
     }
     <h3><Squeaky text="How They Came Down"/></h3>
     for at, huddle in @formation.huddles() key at {

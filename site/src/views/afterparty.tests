@@ -1,5 +1,5 @@
 import test_tabs { BrowserTab, css, role }
-import ../helpers { conduct, head_of, open_muted }
+import ../helpers { conduct, choose, head_of, open_after, open_muted }
 import ../rules/cue { Cue }
 import ../rules/pencil
 import ../rules/rehearsals
@@ -76,4 +76,125 @@ test "twelve who come down together get a line each, after the epilogues" {
   expect tab.count(css(".epilogue")) == 7
   expect tab.texts(css(".epilogue, .huddle p"))
     == tab.texts(css(".epilogue")) + tab.texts(css(".huddle b")) + nights
+}
+
+const duet_line = "Barnaby gets as far as Iris's elbow, and offers it a mince pie."
+const knot_line = "Winifred leaves a book of knots in Otto's hat, open at the granny."
+const marrow_line = "Gus glares at the Hendersons' goat, and almost nods to Cedric."
+const fruitcake_line = "Maud and Dot both reach for the cold tea, and both let go."
+const punch_line = "Kofi leaves honey and one clove by Dot's coat, unsigned."
+const letter_line = "Pip fetches her letter from behind the clock, and can't look at Felix."
+const rota_line = "Maud brings Iris a leek, label and all, and loses her nerve."
+
+fn headings(tab: BrowserTab) -> List<Text> { tab.texts(css(".afterparty h3")) }
+
+fn near_miss_lines(tab: BrowserTab) -> List<Text> { tab.texts(css(".near-miss")) }
+
+fn land_together(tab: BrowserTab, one: Str, other: Str) -> Bool {
+  tab.texts(css(".huddle b")).any(it => it.contains(one) and it.contains(other))
+}
+
+test "with no jobs at all, The Granny Knot is a near miss, which mends nothing" {
+  tab = party_after([Cue {}; 5])
+  expect headings(tab) == ["So Nearly", "How They Came Down"]
+  expect near_miss_lines(tab) == [knot_line]
+  expect tab.texts(css(".tally")) == ["Verse 5 of 5 · 0 mended"]
+  expect tab.count(css(".tie")) == 3
+  expect tab.is_visible(role(:img, "The choir is sounding E minor"))
+  expect tab.has_text(css(".farewell"), "the grudge that they came with")
+  tab.click("Scrapbook")
+  expect tab.texts(css(".totals"))
+    == ["0 of 9 reconciliations · 1 of 7 parties · most in one evening: 0"]
+}
+
+test "if no pair come down together, there's no heading for near misses" {
+  tab = party_after([Cue { solo: :pip }, Cue {}, Cue {}, Cue {}, Cue {}])
+  expect headings(tab) == ["How They Came Down"] and near_miss_lines(tab) == []
+}
+
+const three_near_misses: List<Cue> = [
+  Cue {},
+  Cue { let_go: :otto },
+  Cue {},
+  Cue { fruitcake: :barnaby },
+  Cue {},
+]
+
+test "near misses come in the programme's order, and are the same after a reload" {
+  tab = party_after(three_near_misses)
+  expect near_miss_lines(tab) == [duet_line, knot_line, marrow_line]
+  tab.reload()
+  expect near_miss_lines(tab) == [duet_line, knot_line, marrow_line]
+}
+
+test "each near miss has its own pair's faces" {
+  tab = open_after(three_near_misses)
+  expect tab.count(css(".near-miss .figure")) == 6
+  for at, pair in [["barnaby", "iris"], ["otto", "winifred"], ["cedric", "gus"]] {
+    for side, name in pair {
+      face = ".afterparty > :nth-child({at + 1} of .near-miss) .faces > :nth-child({side + 1})"
+      hair = tab.attribute(css("[data-singer={name}] .hair"), "d") else panic("nobody is there")
+      expect tab.attribute(css("{face} .hair"), "d") == hair
+    }
+  }
+}
+
+const two_of_each: List<Cue> = [
+  Cue { solo: :kofi },
+  Cue { fruitcake: :barnaby },
+  Cue { let_go: :barnaby },
+  Cue { let_go: :gus },
+  Cue {},
+]
+
+test "near misses come between the epilogues and the landings, and no rift has both" {
+  tab = party_after(two_of_each)
+  epilogues = tab.texts(css(".epilogue"))
+  expect epilogues.map(it => it.first_bytes(15)) == ["Barnaby and Iri", "Dot's new punch"]
+  expect land_together(tab, "Kofi", "Dot")
+  expect tab.texts(css(".afterparty h3, .epilogue, .near-miss, .huddle b"))
+    == ["And Afterwards"]
+      + epilogues
+      + ["So Nearly", knot_line, fruitcake_line, "How They Came Down"]
+      + tab.texts(css(".huddle b"))
+}
+
+test "a near miss goes if the last verse is sung again, and its pair are parted" {
+  tab = party_after(two_of_each)
+  tab.click("Back a verse")
+  choose(tab, Cue { solo: :winifred })
+  tab.click("Sing verse 5")
+  tab.click("Hold the last chord")
+  expect tab.has_text(css(".afterparty"), "Winifred comes down alone")
+  expect near_miss_lines(tab) == [fruitcake_line]
+}
+
+test "a proposal has no near miss" {
+  tab = party_after([
+    Cue { solo: :kofi, let_go: :noor },
+    Cue { solo: :dot },
+    Cue { let_go: :barnaby },
+    Cue { let_go: :gus },
+    Cue {},
+  ])
+  expect tab.count(css(".epilogue")) == 1 and land_together(tab, "Kofi", "Noor")
+  expect near_miss_lines(tab) == [knot_line, punch_line]
+}
+
+test "the letter and the rota can be near misses, and aren't counted" {
+  tab = party_after([
+    Cue { fruitcake: :winifred, let_go: :otto },
+    Cue { solo: :cedric, fruitcake: :pip, let_go: :gus },
+    Cue { solo: :kofi, fruitcake: :gus, let_go: :barnaby },
+    Cue { solo: :maud, let_go: :iris },
+    Cue { solo: :felix, fruitcake: :pip, let_go: :barnaby },
+  ])
+  expect tab.count(css(".epilogue")) == 3 and near_miss_lines(tab) == [letter_line, rota_line]
+  expect tab.texts(css(".tally")) == ["Verse 5 of 5 · 3 mended"] and tab.count(css(".tie")) == 6
+}
+
+test "Maud and Dot don't reach for cold tea that they've never heard of" {
+  tab = party_after([Cue {}, Cue { let_go: :dot }, Cue {}, Cue {}, Cue {}])
+  expect land_together(tab, "Maud", "Dot") and not land_together(tab, "Otto", "Winifred")
+  expect headings(tab) == ["How They Came Down"] and near_miss_lines(tab) == []
 }
