@@ -2,7 +2,7 @@
   --programme-width: 22.5rem;
 
   /* The slate is as large as it can be with its ledge still on the screen. */
-  max-width: calc(max(43rem, (100dvh - 13rem) * 1.555) + var(--programme-width) + 3.5rem);
+  max-width: calc(max(43rem, (100dvh - 13rem) * 1110 / 736) + var(--programme-width) + 3.5rem);
   margin-inline: auto;
   padding: 0.3rem clamp(0.3rem, 1.5vw, 1rem) 0.5rem;
   background: none;

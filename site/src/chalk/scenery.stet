@@ -42,10 +42,11 @@ view Goose() {
   </g>
 }
 
+// The tallest head is just below the name of a singer who is at the floor.
 view Audience() {
   <g class="audience">
     for seat in 0..27 {
-      <path d="M{seat * 40 + 12} {678 - seat * 7 % 3 * 4}q2 -14 12 -15a11 11 0 1 1 12 0q10 1 12 15"/>
+      <path d="M{seat * 40 + 12} {700 - seat * 7 % 3 * 4}q2 -14 12 -15a11 11 0 1 1 12 0q10 1 12 15"/>
     }
   </g>
 }

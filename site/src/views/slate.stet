@@ -20,7 +20,7 @@ pub view Slate() {
   <div class="slate">
     <ChordName formation={@formation}/>
     <div class="scroller">
-      <svg class="drawing" viewBox="0 -44 1110 714" role="group" aria-label="The rehearsal slate">
+      <svg class="drawing" viewBox="0 -44 1110 736" role="group" aria-label="The rehearsal slate">
         <Scenery/>
         if concert.stage == :choosing { <Wind draught={draught_in(concert.verse)}/> }
         if concert.stage == :party {

@@ -188,3 +188,24 @@ test "Cedric and Felix's tie hangs below Noor, and her own arches to Maud" {
   expect tab.attribute(css(tie_between(:noor, :maud)), "d")
     == "M310 326Q430 250 550 366Q430 241 310 326"
 }
+
+test "no head in the audience crosses Felix's name at the floor, or would cross anyone's" {
+  set_time_limit(120s)
+  (width, height) = each((390, 800), (1280, 800))
+  tab = open_muted()
+  tab.set_reduced_motion(true)
+  tab.resize(width, height)
+  choose(tab, Cue { fruitcake: :felix })
+  floor = 550
+  expect head_of(tab, :felix).1 == floor
+
+  (audience, drawing) = (tab.bounding_box(css(".audience")), tab.bounding_box(css(".drawing")))
+  for singer in Singer.all {
+    name = tab.bounding_box(css("[data-singer={singer.name}] .strokes"))
+    drop = F64(floor - head_of(tab, singer).1) * drawing.width / 1110.0
+    expect name.y + name.height + drop + 2.0 < audience.y
+  }
+
+  // The audience hasn't just been pushed off the slate.
+  expect audience.y + audience.height / 2.0 < drawing.y + drawing.height
+}
