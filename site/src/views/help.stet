@@ -11,11 +11,14 @@ pub view Prologue() {
       "just sighed its helium into the hall. Everyone has risen to the height of their voice. "
       "The basses were breathing in at the time."
     </p>
-    <p class="first-tip">
-      "You conduct. Barnaby is level with Iris at last, but out of earshot. Choose " <b>"Let go"</b>
-      ", pick " <b>"Barnaby"</b> ", and see what the other two jobs can do before you sing."
-    </p>
+    <p class="first-tip wide-only"><FirstTip/></p>
   </div>
+}
+
+// On a phone the programme is out of sight, so the ledge shows this instead.
+pub view FirstTip() {
+  "You conduct. Barnaby is level with Iris at last, but out of earshot. Choose " <b>"Let go"</b>
+  ", pick " <b>"Barnaby"</b> ", and see what the other two jobs can do before you sing."
 }
 
 pub view Rules() {

@@ -39,3 +39,33 @@ test "a pencil note is hidden until it's asked for" {
     "Just sing.",
   ]
 }
+
+test "a phone's first screen has the tip and the three jobs, until verse 1 is sung" {
+  set_time_limit(120s)
+  tab = open_muted()
+  tab.resize(390, 800)
+  tips = tab.texts(css(".first-tip"))
+  expect tips.size == 1 and tips[0].contains("Choose Let go, pick Barnaby")
+
+  // The title is in sight too, so nothing has been scrolled.
+  boxes = tab.bounding_boxes(css("h1, .ledge .first-tip, .take-up, #baton"))
+  expect boxes.size == 6
+  for box in boxes {
+    expect box.x >= 0.0 and box.x + box.width <= 390.0
+    expect box.y >= 0.0 and box.y + box.height <= 800.0
+  }
+
+  for name in tab.texts(css(".first-tip b")) { tab.click(role(:button, name)) }
+  tab.click("Sing verse 1")
+  expect tab.texts(css(".first-tip")) == []
+  tab.click("On to verse 2")
+  expect tab.texts(css(".first-tip")) == []
+  tab.click("Back a verse")
+  expect tab.texts(css(".ledge .first-tip")) == tips
+}
+
+test "a wide screen has the tip once, in the programme" {
+  tab = open_muted()
+  expect tab.texts(css(".prologue .first-tip")).size == 1
+    and tab.texts(css(".ledge .first-tip")) == []
+}

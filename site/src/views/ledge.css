@@ -9,6 +9,17 @@
   box-shadow: 0 0.6rem 1.5rem #0008;
 }
 
+.first-tip {
+  grid-column: 1 / -1;
+  margin: 0;
+  padding: 0.2rem 0.4rem;
+  border-radius: 8px;
+  background: var(--paper);
+  color: var(--ink);
+  font-size: 0.85rem;
+  line-height: 1.15;
+}
+
 .job { position: relative; display: grid; }
 
 .take-up {

@@ -5,6 +5,7 @@ import ../concert
 import ../rules/cue { Job }
 import ../rules/evening { draught_in }
 import ../story/carol
+import ./help
 
 pub table title(job: Job) -> Str {
   :solo      => "Solo"
@@ -22,6 +23,7 @@ fn effect(job: Job, verse: Int) -> Str {
 
 pub view Ledge() {
   <div class="ledge">
+    if concert.tonight.verses_sung() == 0 { <p class="first-tip narrow-only"><help.FirstTip/></p> }
     match concert.stage {
       :choosing => for job in Job.all { <JobCard job={job}/> }
       :listening => <Lyrics lines={carol.verses[concert.verse]}/>
