@@ -68,6 +68,7 @@ The proofs are in site/src/rules, and stop at two places. They take the story's 
 - Proved: whoever passes news on is its source, or was told it in an earlier verse. A rift is mended only once its news has reached the singer, or the two singers, who have to hear it.
 - Proved: Otto is forgiven only if Winifred had his confession from him, and from nobody else.
 - Proved: news that waits on a reconciliation belongs to someone who took part in it. It isn't whispered, and its own rift isn't mended, until a later verse.
+- Proved: a near miss is picked for the party only if its news was whispered to those whom "Near misses" names.
 - The scenes and the party were written to rely on no other news. Nothing checks the prose.
 
 **Every reconciliation can be reached by some choices.**
@@ -102,7 +103,12 @@ The proofs are in site/src/rules, and stop at two places. They take the story's 
 - Proved: no other chord has more singers on it than the one that's named. A draw goes to the chord with more singers on its root, and then to the earlier in the scale.
 - Only tested: which notes are in each chord, and who comes down together at the party.
 
-The story so far, the hearts, the badges, the news that crosses the slate, the party, the scrapbook, the keyboard and saving are only tested too. Tests check the notes of the music and that it plays without an error, but not how it sounds.
+**No rift gets both an epilogue and a near miss, and a near miss mends nothing.**
+- Proved: no mended rift is a near miss, and nor is a proposal. Any other rift is one exactly when its pair share a landing and the news has reached those who act on it. They come once each, in the programme's order. Working out the landings is only tested.
+- Near misses are read from the evening when the party is drawn, and nothing keeps them. That the tally, the ties, the chord and the scrapbook stay as they were is tested.
+- Only tested: the heading, the lines and the faces that the page shows for them.
+
+The story so far, the hearts, the badges, the news that crosses the slate, the rest of the party, the scrapbook, the keyboard and saving are only tested too. Tests check the notes of the music and that it plays without an error, but not how it sounds.
 
 ## Where things are
 
