@@ -38,7 +38,10 @@ pub const unheard: List<(Rift, List<Cue>)> = [
   (:marrow, [Cue {}, Cue {}, Cue {}, Cue { fruitcake: :iris }, Cue { let_go: :barnaby }]),
   (:fruitcake, [Cue {}, Cue { let_go: :dot }, Cue {}, Cue {}, Cue {}]),
   // Maud has heard this time, and Dot hasn't.
-  (:fruitcake, [Cue { solo: :kofi }, Cue {}, Cue { let_go: :cedric }, Cue {}, Cue { let_go: :gus }]),
+  (
+    :fruitcake,
+    [Cue { solo: :kofi }, Cue {}, Cue { let_go: :cedric }, Cue {}, Cue { let_go: :gus }],
+  ),
   (:punch, [Cue {}, Cue {}, Cue {}, Cue {}, Cue { fruitcake: :dot }]),
   (:letter, [Cue {}, Cue {}, Cue {}, Cue { solo: :felix }, Cue { solo: :noor }]),
   (:rota, [Cue {}, Cue {}, Cue {}, Cue { fruitcake: :iris }, Cue {}]),
