@@ -57,38 +57,48 @@ A rift is a near miss when it's left unmended and its pair come down together, i
 
 ## The rules that it keeps
 
-The proofs are in site/src/rules, and stop at two places. They take the story's tables as given: where everyone starts, who cooks, the old friendships, each piece of news's kind and source, and each rift's pair, news, need, forerunner and rival. Those are tested against a plain second version of the game, rules/model.tests, which has its own copy of them. And no proof says what the page draws. For that, walk.tests chooses, sings, goes back, starts again and reloads, and the page is compared with the plain version after every step.
+A *rift* is one of the nine pieces of unfinished business, and its *forerunner*, if it has one, is the rift that must be mended first. A *cue* is the jobs for one verse.
+
+The proofs are in site/src/rules. All of them leave out two things, which are only tested:
+
+- **The story's tables:** where everyone starts, who cooks, the old friendships, who starts each piece of news and what kind it is, and what each rift needs. These are compared with a plain second version of the game, rules/model.tests, which has its own copy of them.
+- **What the page draws.** walk.tests chooses, sings, goes back, starts again and reloads, and compares the page with the plain version after every step.
 
 **A conversation is possible exactly when the slate shows two singers close enough.**
-- Proved: two singers can talk if and only if their positions on the slate are within the circle's radius of each other. Every whisper and reconciliation in any evening was between two who could talk in that verse. All news goes round unless it's waiting on a reconciliation, and whoever is in earshot of it, and may be told it, hears it. A pair who meet with their news make it up, unless Noor is spoken for.
+- Proved: two singers can talk if and only if their positions on the slate are within the circle's radius of each other. Every whisper and reconciliation in any evening was between two who could talk in that verse.
+- Proved: whoever is in earshot of news that they may be told hears it, unless it's still waiting on a reconciliation.
+- Proved: a pair who meet with their news make it up. The exceptions are a suitor once Noor has accepted the other, and Otto once Winifred has heard his news from somebody else.
 - Proved: a secret may be told to anyone, a recipe passes only between cooks, and an apology or a proposal only from its source to the one it's for.
 - Only tested: that the page draws the heads at those positions, and dotted lines between just the near ones, while choosing, during a verse, at the party and after going back. On eleven evenings, each whisper and scene in the story is matched to a dotted line. What Chromium really paints is measured on the opening slate alone, and nothing checks the moment in which singers glide.
 
 **Nobody acts on news that hasn't reached them.**
 - Proved: whoever passes news on is its source, or was told it in an earlier verse. A rift is mended only once its news has reached the singer, or the two singers, who have to hear it.
 - Proved: Otto is forgiven only if Winifred had his confession from him, and from nobody else.
-- Proved: news that waits on a reconciliation belongs to someone who took part in it. It isn't whispered, and its own rift isn't mended, until a later verse.
-- Proved: a near miss is picked for the party only if its news was whispered to those whom "Near misses" names.
+- Proved: if a rift has a forerunner, its news starts with one of the forerunner's pair. That news isn't whispered, and the rift isn't mended, until at least the verse after the forerunner is mended.
+- Proved: a near miss is picked for the party only if whoever acts in its line has the news. "Near misses", above, says who that is.
 - The scenes and the party were written to rely on no other news. Nothing checks the prose.
 
 **Every reconciliation can be reached by some choices.**
 - Proved, by example: the build plays each rift's pencil note, and each one mends its rift. Page tests also click through all nine.
 
 **No single evening fits them all.**
-- Proved: every evening leaves a rift unmended, because Noor never accepts both of her proposals. Time is short too. A test plays an evening that mends seven. A search of every order of letting go found that none allows eight, but that search isn't part of the project, and nothing here checks it.
+- Proved: every evening leaves a rift unmended, because Noor never accepts both of her proposals. Time is short too. A test plays an evening that mends seven. That none mends eight isn't proved or tested here: it comes from a search that isn't part of the project.
 
-**What's been sung stays sung, unless you go back.**
+**What's been sung stays sung, unless you go back or start again.**
 - Proved: singing a verse keeps every earlier position, whisper and reconciliation, and no rift is mended twice. Playing any five cues or fewer never panics.
 - Checked as the page opens: a saved evening has at most five cues, and gives nobody two jobs. Any other is set aside.
+- Only tested: that the evening is still there after a reload. A second tab can replace it, as "Smaller rules" says.
 
 **The programme tells the truth about each rift.**
-- Proved: a rift is called lost ("Too late" or "Not tonight") exactly when Noor has accepted the other suitor, gossip has spoiled the confession, its forerunner is lost, or there isn't a verse left for it and one for each forerunner that's still to be mended. It then stays lost, and is never mended, however the evening goes on.
-- Proved: when "The news has arrived", it has, the pair are out of earshot, and meeting in any later verse mends the rift. Those who "must hear" are just those who still have to. "Mended" is said of just the mended rifts, and a forerunner, telltale or accepted suitor that's named is a real one. "It needed" blames only a forerunner that's lost.
+- Proved: a rift is called lost ("Too late" or "Not tonight") exactly when Noor has accepted the other suitor, gossip has spoiled the confession, its forerunner is lost, or there isn't a verse left for it and one for each forerunner that's still to be mended. It then stays lost, and is never mended, however the evening goes on. A rift that isn't called lost may still be out of reach.
+- Proved: when it says "The news has arrived", that's so, the pair are out of earshot, and meeting in any later verse mends the rift. Those who "must hear" are just those who still have to, and "Mended" is said of just the mended rifts.
+- Proved: it names the right forerunner, the singer who really told on Otto, and the suitor whom Noor really accepted. "It needed" blames only a forerunner that's lost.
 - Only tested: the words that the page shows for each of those, and its promises and warnings about the verse that's being chosen.
 
 **The prompter's ways do just what it says, and it never denies one that it could have seen.**
 - Proved: a way for a rift, sung as given, mends it by the fifth verse, and its cost is exactly the rifts that are then newly called lost. Jobs for a chord end on that chord, with just as many mended as it says.
-- Proved: if any jobs mend the rift in this verse or the next, there's a way, and none has fewer verses, or as many verses and fewer jobs. If any jobs end on the chord, there's an answer, and none mends more, or as many with fewer jobs. A rift has "no way" only once the prompter has looked as far as verse 5.
+- Proved: if any jobs mend the rift in this verse or the next, the prompter gives a way with the fewest verses, and then the fewest jobs. It says "no way" only once it has looked as far as verse 5. It doesn't look for the lowest cost, so another way that's just as short may lose fewer rifts.
+- Proved: if any jobs end on the chord, the prompter gives the ones that mend the most rifts, with as few jobs as will do that.
 - Proved: trying a cue out gives the same evening that the page performs once it's sung.
 - Only tested: when the prompter is offered, the words of its answers, when they go, the marks on the chords, "Chalk it in", and that asking saves nothing.
 - Only measured: that an answer comes within two seconds. Nothing is worked out until it's asked for. The slowest of some 19,000 questions, most of them from a search for slow ones, took 0.35 s in Chromium on the build machine, and a chord took under 0.1 s. `stet profile site/src/views/prompt_box.tests --only slowest` times it again.
@@ -101,7 +111,7 @@ The proofs are in site/src/rules, and stop at two places. They take the story's 
 
 **Where everyone hangs makes the final chord.**
 - Proved: no other chord has more singers on it than the one that's named. A draw goes to the chord with more singers on its root, and then to the earlier in the scale.
-- Only tested: which notes are in each chord, and who comes down together at the party.
+- Only tested: working out which singers are on each chord, from their heights and its notes. The proof above takes that as given, and so do the prompter's. Who comes down together at the party is only tested too.
 
 **No rift gets both an epilogue and a near miss, and a near miss mends nothing.**
 - Proved: no mended rift is a near miss, and nor is a proposal. Any other rift is one exactly when its pair share a landing and the news has reached those who act on it. They come once each, in the programme's order. Working out the landings is only tested.
