@@ -68,6 +68,23 @@ test "another evening puts everyone back" {
   expect head_of(tab, :barnaby) == (230, 190) and tab.count(css(".tie")) == 3
 }
 
+test "another evening asks first, and the scrapbook keeps the party" {
+  tab = party_after([Cue {}; 5])
+  told = tab.texts(css(".afterparty"))
+  tab.click("Another evening")
+  expect tab.is_visible("Start the evening again?")
+  tab.click("Cancel")
+  expect told.size == 1 and tab.texts(css(".afterparty")) == told
+  tab.reload()
+  expect tab.texts(css(".afterparty")) == told
+
+  tab.click("Another evening")
+  tab.click("Start again")
+  expect tab.texts(css(".tally")) == ["Verse 1 of 5 · 0 mended"]
+  tab.click("Scrapbook")
+  expect tab.texts(css(".found b")) == ["The Snowing In"]
+}
+
 test "twelve who come down together get a line each, after the epilogues" {
   tab = party_after(rehearsals.seven_mended)
   nights = tab.texts(css(".night"))
