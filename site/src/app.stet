@@ -1,4 +1,5 @@
 // Basses in the Rafters, a story game about a choir that has been at the helium.
+import widgets/dialog
 import widgets/shortcuts
 import ./concert
 import ./rules/cue { Job }
@@ -6,6 +7,9 @@ import ./views/ledge { Ledge }
 import ./views/masthead { Masthead }
 import ./views/programme { Programme }
 import ./views/slate { Slate }
+
+// Starting again always asks first, whichever control does it.
+claim before concert.start_over() { dialog.confirm returned true }
 
 const job_keys: List<shortcuts.Command<Job>> =
   Job.all.map(job => shortcuts.Command { id: job, label: ledge.title(job), keys: "{Int(job) + 1}" })
