@@ -59,7 +59,7 @@ A rift is a near miss when it's left unmended and its pair come down together, i
 
 A *rift* is one of the nine pieces of unfinished business, and its *forerunner*, if it has one, is the rift that must be mended first. A *cue* is the jobs for one verse.
 
-The proofs are in site/src/rules. All of them leave out two things, which are only tested:
+The proofs are in site/src/rules, but for one in app.stet. All of them leave out two things, which are only tested:
 
 - **The story's tables:** where everyone starts, who cooks, the old friendships, who starts each piece of news and what kind it is, and what each rift needs. These are compared with a plain second version of the game, rules/model.tests, which has its own copy of them.
 - **What the page draws.** walk.tests chooses, sings, goes back, starts again and reloads, and compares the page with the plain version after every step.
@@ -86,6 +86,7 @@ The proofs are in site/src/rules. All of them leave out two things, which are on
 
 **What's been sung stays sung, unless you go back or start again.**
 - Proved: singing a verse keeps every earlier position, whisper and reconciliation, and no rift is mended twice. Playing any five cues or fewer never panics.
+- Proved: the page only starts the evening again after asking, and getting a yes. That goes for "From the top" and "Another evening" alike.
 - Checked as the page opens: a saved evening has at most five cues, and gives nobody two jobs. Any other is set aside.
 - Only tested: that the evening is still there after a reload. A second tab can replace it, as "Smaller rules" says.
 

@@ -54,6 +54,7 @@ fn Account.follow(edit self, step: Step, tab: BrowserTab) {
       } else if @is_listening {
         Account { sung: @sung }
       } else {
+        tab.click("Start again")
         Account {}
       }
     }

@@ -64,6 +64,7 @@ test "all twelve can end on the chord" {
 test "another evening puts everyone back" {
   tab = party_after(pencil.cues_for(:voyage))
   tab.click("Another evening")
+  tab.click("Start again")
   expect tab.texts(css(".tally")) == ["Verse 1 of 5 · 0 mended"]
   expect head_of(tab, :barnaby) == (230, 190) and tab.count(css(".tie")) == 3
 }

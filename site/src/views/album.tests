@@ -22,6 +22,7 @@ test "the scrapbook gathers several evenings, and counts a repeat once" {
   conduct(tab, pencil.cues_for(:voyage))
   tab.click("Hold the last chord")
   tab.click("Another evening")
+  tab.click("Start again")
   conduct(tab, pencil.cues_for(:fruitcake) + [Cue { let_go: :barnaby }])
   tab.reload()
   expect totals(tab) == "4 of 9 reconciliations · 1 of 7 parties · most in one evening: 3"

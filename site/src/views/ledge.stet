@@ -6,6 +6,7 @@ import ../rules/cue { Job }
 import ../rules/evening { draught_in }
 import ../story/carol
 import ./help
+import ./masthead
 
 pub table title(job: Job) -> Str {
   :solo      => "Solo"
@@ -87,7 +88,7 @@ view Baton() {
     match concert.stage {
       :choosing => concert.sing()
       :listening => concert.go_on()
-      :party => concert.start_over()
+      :party => masthead.ask_to_start_over()
     }
   }
 

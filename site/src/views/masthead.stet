@@ -53,7 +53,7 @@ view Tool(icon: icons.Drawing, label: Str, ...button) {
   <button class="ghost small" ...><Icon name={icon}/>{label}</button>
 }
 
-action ask_to_start_over() {
+pub action ask_to_start_over() {
   skip if running
 
   if await dialog.confirm("Start the evening again?", accept: "Start again") {

@@ -188,6 +188,7 @@ test "asking for chords pastes nothing in, and singing one takes its mark away" 
   expect tab.texts(css(".tally")) == ["Verse 5 of 5 · 7 mended"]
 
   tab.click("Another evening")
+  tab.click("Start again")
   for _ in 0..8 {
     tab.click("Unfinished business")
     expect tab.count(css(".chords")) == 0
