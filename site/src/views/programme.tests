@@ -1,7 +1,8 @@
 // What's in sight as the evening goes on, with no scrolling by the conductor.
 import test_tabs { BrowserTab, css }
-import ../helpers { conduct, open_muted }
+import ../helpers { choose, conduct, open_muted }
 import ../rules/cue { Cue }
+import ../rules/rehearsals
 
 with test_tabs
 
@@ -48,4 +49,57 @@ test "on a laptop, the same presses never move the slate" {
   }
 
   expect top_of_slate(tab) == top and is_in_sight(tab, party_opening, 800)
+}
+
+const screens = [(360, 640), (390, 800), (844, 390), (820, 1400), (1000, 700), (1280, 500)]
+
+test "on any screen, each press shows what it leads to, and moves nothing that it needn't" {
+  set_time_limit(120s)
+  (width, height) = each(screens)
+  tab = open_sized(width, height)
+  for cue in each(rehearsals.seven_mended, rehearsals.two_proposals) {
+    choose(tab, cue)
+    expect_beat_to_show(tab, scene_opening, height)
+    if tab.is_visible("Hold the last chord") {
+      expect_beat_to_show(tab, party_opening, height)
+    } else {
+      tab.click(css("#baton"))
+      expect_slate_and_jobs(tab, height)
+    }
+  }
+
+  // A party also begins when the page is opened after the last verse.
+  tab.scroll_by(css("#baton"), 0.0, -10000.0)
+  tab.reload()
+  expect is_in_sight(tab, party_opening, height)
+  tab.click("Another evening")
+  tab.click("Start again")
+  expect is_in_sight(tab, "h1", height)
+}
+
+// Presses the baton. If there's then any such story, it has to be in sight.
+fn expect_beat_to_show(tab: BrowserTab, story: Str, height: Int) {
+  tab.hover(css("#baton"))
+  top = top_of_slate(tab)
+  tab.click(css("#baton"))
+  moved = top_of_slate(tab) - top
+  if tab.count(css(story)) == 0 {
+    expect moved == 0.0
+    return
+  }
+
+  expect is_in_sight(tab, story, height)
+  was_in_sight = tab.bounding_boxes(css(story))
+    .all(it => it.y - moved >= 0.0 and it.y + it.height - moved <= F64(height))
+  expect moved == 0.0 or not was_in_sight
+}
+
+// A screen that's too short for both has the jobs, and is otherwise filled by the slate.
+fn expect_slate_and_jobs(tab: BrowserTab, height: Int) {
+  stage = tab.bounding_box(css(".stage"))
+  if stage.height <= F64(height) {
+    expect is_in_sight(tab, slate_and_jobs, height)
+  } else {
+    expect is_in_sight(tab, ".take-up", height) and stage.y + stage.height > F64(height) - 1.0
+  }
 }
