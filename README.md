@@ -52,6 +52,7 @@ A rift is a near miss when it's left unmended and its pair come down together, i
 - A tie arches over its pair, unless it would run through fewer other singers by hanging under them. In a crowd it may still pass behind someone.
 - The chord's name is in the slate's corner, or on a line above the drawing if that has to be slid.
 - The party tells the epilogues first, then the near misses, and then the landings, with a line for each singer.
+- When a verse has a scene, or the party begins, the page scrolls just far enough to show its title and first paragraph. After "On to verse …" it scrolls just far enough to show the slate and the jobs, or on a screen that's too short, the jobs and the foot of the slate. Nothing moves if they're in sight already, or when a verse has no scene. A reload keeps your place, and starting again goes to the top of the page.
 - Before verse 1, a phone shows the tip about letting Barnaby go just above the jobs, so that both are on a first screen of 390 by 800. A wider screen has it in the programme.
 - The audience sits below the name of a singer who is at the floor.
 
@@ -119,7 +120,7 @@ The proofs are in site/src/rules, but for one in app.stet. All of them leave out
 - Near misses are read from the evening when the party is drawn, and nothing keeps them. That the tally, the ties, the chord and the scrapbook stay as they were is tested.
 - Only tested: the heading, the lines and the faces that the page shows for them.
 
-The story so far, the hearts, the badges, the news that crosses the slate, the rest of the party, the scrapbook, the keyboard and saving are only tested too. Tests check the notes of the music and that it plays without an error, but not how it sounds.
+The story so far, the hearts, the badges, the news that crosses the slate, the rest of the party, what's scrolled into sight, the scrapbook, the keyboard and saving are only tested too. Tests check the notes of the music and that it plays without an error, but not how it sounds.
 
 ## Where things are
 

@@ -23,7 +23,7 @@ view Page() {
   >
     <Masthead/>
     <main>
-      <div class="stage"><Slate/><Ledge/></div>
+      <div class="stage" id="stage"><Slate/><Ledge/></div>
       <Programme/>
     </main>
   </div>

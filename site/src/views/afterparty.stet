@@ -14,9 +14,11 @@ pub view Afterparty(evening: Evening) {
   live misses = near_misses(evening)
 
   <article class="afterparty">
-    <h2><Squeaky text={party.title(@last_chord)} rise={3.0}/></h2>
-    <p class="harmony">{party.harmony(@last_chord, @formation)}</p>
-    <p>{party.opening(@last_chord)}</p>
+    <div id="opening-party">
+      <h2><Squeaky text={party.title(@last_chord)} rise={3.0}/></h2>
+      <p class="harmony">{party.harmony(@last_chord, @formation)}</p>
+      <p>{party.opening(@last_chord)}</p>
+    </div>
     if are_basses_in_rafters(@formation) { <p class="basses">{party.basses_in_rafters}</p> }
     if not evening.mendings.is_empty() { <h3><Squeaky text="And Afterwards"/></h3> }
     for mending in evening.mendings key mending.rift {

@@ -40,10 +40,15 @@ view Chapter(evening: Evening, verse: Int) {
 }
 
 view Scene(rift: Rift) {
+  paragraphs = scenes.paragraphs(rift)
+
   <div class="scene">
     <div class="vignette"><Faces singers={[rift.other, rift.hearer]}/></div>
-    <h3><Squeaky text={quarrels.title(rift)} rise={2.0}/></h3>
-    for paragraph in scenes.paragraphs(rift) { <p>{paragraph}</p> }
+    <div id="opening-{rift.name}">
+      <h3><Squeaky text={quarrels.title(rift)} rise={2.0}/></h3>
+      <p>{paragraphs[0]}</p>
+    </div>
+    for paragraph in paragraphs[1..] { <p>{paragraph}</p> }
   </div>
 }
 

@@ -87,7 +87,10 @@ view Baton() {
     if event.click_count > 1 { return }
     match concert.stage {
       :choosing => concert.sing()
-      :listening => concert.go_on()
+      :listening => {
+        concert.go_on()
+        if concert.stage == :choosing { Window.scroll_into_view("stage") }
+      }
       :party => masthead.ask_to_start_over()
     }
   }

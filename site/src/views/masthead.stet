@@ -58,5 +58,6 @@ pub action ask_to_start_over() {
 
   if await dialog.confirm("Start the evening again?", accept: "Start again") {
     concert.start_over()
+    Window.scroll("html", 0, 0)
   }
 }

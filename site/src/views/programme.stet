@@ -31,6 +31,15 @@ pub view Programme() {
 view Leaves(stage: Stage) {
   var leaf = leaf_for(stage)
 
+  // On a small screen, a scene or the party would otherwise begin out of sight.
+  task show_opening {
+    if stage == :party {
+      Window.scroll_into_view("opening-party")
+    } else if stage == :listening and concert.tonight.mended_in(concert.verse) is [rift, ..] {
+      Window.scroll_into_view("opening-{rift.name}")
+    }
+  }
+
   <tabs.Tabs
     id="leaves"
     class="leaves"

@@ -1,6 +1,6 @@
 // What's in sight as the evening goes on, with no scrolling by the conductor.
-import test_tabs { BrowserTab, css }
-import ../helpers { choose, conduct, open_muted }
+import test_tabs { BrowserTab, css, open_blank_tab }
+import ../helpers { choose, conduct, open_after, open_muted }
 import ../rules/cue { Cue }
 import ../rules/rehearsals
 
@@ -51,6 +51,15 @@ test "on a laptop, the same presses never move the slate" {
   expect top_of_slate(tab) == top and is_in_sight(tab, party_opening, 800)
 }
 
+test "a phone that comes back after the last verse is shown the party" {
+  set_time_limit(120s)
+  open_after([Cue {}; 5]).close()
+  tab = open_blank_tab()
+  tab.resize(390, 800)
+  tab.visit("/")
+  expect is_in_sight(tab, party_opening, 800)
+}
+
 const screens = [(360, 640), (390, 800), (844, 390), (820, 1400), (1000, 700), (1280, 500)]
 
 test "on any screen, each press shows what it leads to, and moves nothing that it needn't" {
@@ -68,10 +77,6 @@ test "on any screen, each press shows what it leads to, and moves nothing that i
     }
   }
 
-  // A party also begins when the page is opened after the last verse.
-  tab.scroll_by(css("#baton"), 0.0, -10000.0)
-  tab.reload()
-  expect is_in_sight(tab, party_opening, height)
   tab.click("Another evening")
   tab.click("Start again")
   expect is_in_sight(tab, "h1", height)
