@@ -6,8 +6,9 @@ import sys
 sys.dont_write_bytecode = True
 from support import chromium
 
-# Takes two pictures of the window, and gives the greatest contrast in each box between a pixel and
-# what it has covered. If the pictures are the same, the box's top left corner stands for that.
+# Takes two pictures of the window, and gives the contrast in each box between its pixels and what
+# they've covered. If the pictures are the same, the box's top left corner stands for that. Enough
+# pixels have to reach it to run a quarter of the box's length, so a bright speck doesn't count.
 CONTRASTS = """async (shown, hidden, boxes) => {
   const linear = c => (c /= 255) <= 0.04045 ? c / 12.92 : ((c + 0.055) / 1.055) ** 2.4
   const reader = async png => {
@@ -15,8 +16,8 @@ CONTRASTS = """async (shown, hidden, boxes) => {
     const pen = new OffscreenCanvas(picture.width, picture.height).getContext("2d")
     pen.drawImage(picture, 0, 0)
     return box => {
-      const { data } = pen.getImageData(...box.map(length => length * devicePixelRatio))
-      return Array.from({ length: data.length / 4 }, (_, at) =>
+      const { data } = pen.getImageData(...box)
+      return Float32Array.from({ length: data.length / 4 }, (_, at) =>
         0.05 + [0.2126, 0.7152, 0.0722].reduce((sum, share, part) => sum + share * linear(data[4 * at + part]), 0))
     }
   }
@@ -25,7 +26,8 @@ CONTRASTS = """async (shown, hidden, boxes) => {
   return boxes.map(box => {
     const [front, back] = [over(box), under(box)]
     const ground = at => shown == hidden ? back[0] : back[at]
-    return front.reduce((most, light, at) => Math.max(most, light / ground(at), ground(at) / light), 1)
+    const contrasts = front.map((light, at) => Math.max(light / ground(at), ground(at) / light))
+    return contrasts.sort().at(-Math.ceil(Math.max(box[2], box[3]) / 4))
   })
 }"""
 
@@ -76,11 +78,35 @@ def faint_words(tab, selector):
     return [f"{text!r} has {it:.2f} to 1" for (text, _), it in zip(words, contrasts) if it < 4.5]
 
 
-def faults_of_a_fresh_page(tab):
+def faint_writing(tab, selector):
+    """All of an element's writing, whether it's text or chalked."""
+    return faint_words(tab, selector) + faint_marks(tab, f"{selector} .strokes", 4.5)
+
+
+def faults_of_an_evening(tab):
     tab.open_after([])
-    yield from faint_marks(tab, ".earshot", 3)
-    yield from faint_marks(tab, ".whisper-line[data-pair='iris otto']", 3)
-    yield from faint_words(tab, "[role=tab][aria-selected=true]")
+    for mark in [".earshot", ".whisper-line", ".stave-line", ".clef", ".tie", ".head", ".token"]:
+        yield from faint_marks(tab, mark, 3)
+    yield from faint_writing(tab, ".hall")
+
+    # Barnaby is let go on the prompter's advice, and has his scene.
+    tab.click(".ask")
+    tab.click(".answer button")
+    tab.click("[aria-label='Let go']")
+    yield from faint_writing(tab, ".hall")
+    tab.click("#baton")
+    yield from faint_writing(tab, ".hall")
+
+    tab.open_after([{}] * 4)
+    yield from faint_writing(tab, ".hall")
+    tab.open_after([{}] * 5)
+    yield from faint_writing(tab, ".hall")
+    for booklet in [1, 2]:
+        tab.click(f".tools button:nth-child({booklet})")
+        yield from faint_writing(tab, "dialog")
+        tab.click("dialog .close")
+    tab.click("#baton")
+    yield from faint_words(tab, "dialog")
 
 
 def main():
@@ -93,14 +119,14 @@ def main():
     with chromium.open_tab(os.environ["SITE"]) as tab:
         # At this size, the whole of the programme is in the window.
         tab.call(
-            "Emulation.setDeviceMetricsOverride", width=800, height=2200, deviceScaleFactor=2, mobile=False
+            "Emulation.setDeviceMetricsOverride", width=1000, height=2400, deviceScaleFactor=1, mobile=False
         )
         for scheme in ["light", "dark"]:
             media = {"forced-colors": "active", "prefers-color-scheme": scheme, "prefers-reduced-motion": "reduce"}
             tab.call("Emulation.setEmulatedMedia", features=[{"name": k, "value": v} for k, v in media.items()])
-            faults += [f"In a {scheme} theme, {fault}." for fault in faults_of_a_fresh_page(tab)]
+            faults += [f"In a {scheme} theme, {fault}." for fault in faults_of_an_evening(tab)]
 
-    sys.exit("\n".join(faults) or 0)
+    sys.exit("\n".join(dict.fromkeys(faults)) or 0)
 
 
 main()
