@@ -4,6 +4,7 @@ A story game for the browser. The parade's goose has sighed its helium into the 
 
     stet run --watch    # serves it at http://127.0.0.1:8080
     stet test           # needs Node 22.15 or later, and Chromium for a few tests
+    stet test --scripts # also measures high contrast, which needs Python 3.10 or later
     stet prove
     stet release        # writes the site to site/dist
 
@@ -54,6 +55,7 @@ A rift is a near miss when it's left unmended and its pair come down together, i
 - The party tells the epilogues first, then the near misses, and then the landings, with a line for each singer.
 - When a verse has a scene, or the party begins, the page scrolls just far enough to show its title and first paragraph. After "On to verse …" it scrolls just far enough to show the slate and the jobs, or on a screen that's too short, the jobs and the foot of the slate. Nothing moves if they're in sight already, or when a verse has no scene. A reload keeps your place, and starting again goes to the top of the page.
 - Before verse 1, a phone shows the tip about letting Barnaby go just above the jobs, so that both are on a first screen of 390 by 800. A wider screen has it in the programme.
+- In a high-contrast theme, light or dark, the slate is plain black with bolder chalk, and the rest of the page takes the theme's colours.
 - The audience sits below the name of a singer who is at the floor.
 
 ## The rules that it keeps
@@ -120,7 +122,7 @@ The proofs are in site/src/rules, but for one in app.stet. All of them leave out
 - Near misses are read from the evening when the party is drawn, and nothing keeps them. That the tally, the ties, the chord and the scrapbook stay as they were is tested.
 - Only tested: the heading, the lines and the faces that the page shows for them.
 
-The story so far, the hearts, the badges, the news that crosses the slate, the rest of the party, what's scrolled into sight, the scrapbook, the keyboard and saving are only tested too. Tests check the notes of the music and that it plays without an error, but not how it sounds.
+The story so far, the hearts, the badges, the news that crosses the slate, the rest of the party, what's scrolled into sight, the scrapbook, the keyboard and saving are only tested too. test/high_contrast.py measures what Chromium paints in its own two high-contrast themes. Tests check the notes of the music and that it plays without an error, but not how it sounds.
 
 ## Where things are
 

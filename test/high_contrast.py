@@ -92,8 +92,10 @@ def faults_of_an_evening(tab):
     # Barnaby is let go on the prompter's advice, and has his scene.
     tab.click(".ask")
     tab.click(".answer button")
+    tab.click("[data-singer=pip] .singer")
     tab.click("[aria-label='Let go']")
     yield from faint_writing(tab, ".hall")
+    yield from faint_marks(tab, ".clear svg", 3)
     tab.click("#baton")
     yield from faint_writing(tab, ".hall")
 

@@ -13,3 +13,7 @@
 .goose { color: var(--dust); }
 .neck { fill: color-mix(in srgb, var(--chalk) 22%, var(--slate)); }
 .beak { fill: color-mix(in srgb, orange 45%, var(--slate)); stroke: orange; }
+
+@media (forced-colors: active) {
+  .stave-line { opacity: 0.6; }
+}

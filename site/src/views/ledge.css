@@ -78,3 +78,13 @@
   .lyrics { min-height: 4.6rem; padding-inline: 0.4rem; }
   .baton { grid-column: span 3; width: auto; }
 }
+
+/* The look exempts the job in hand from a high-contrast theme, so the cards name its colours. */
+@media (forced-colors: active) {
+  .take-up { forced-color-adjust: none; border-color: ButtonText; background: ButtonFace; color: ButtonText; }
+  .take-up:hover { border-color: Highlight; }
+  .take-up:focus-visible { outline-color: CanvasText; }
+  .take-up[aria-pressed="true"] { border-color: ButtonText; background: Highlight; color: HighlightText; }
+  .effect, .holder { color: inherit; }
+  .clear { background: ButtonFace; }
+}

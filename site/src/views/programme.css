@@ -19,7 +19,11 @@
 }
 
 .leaves { flex: none; justify-content: center; margin: 0; }
-.leaves :global([aria-selected="true"]) { color: var(--berry); }
+
+/* In a high-contrast theme, the look fills the open tab and chooses a colour to go on it. */
+@media not (forced-colors: active) {
+  .leaves :global([aria-selected="true"]) { color: var(--berry); }
+}
 
 .leaf { position: relative; flex: 1; min-height: 0; margin: 0; padding: 0; overflow-y: auto; }
 

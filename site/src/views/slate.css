@@ -73,6 +73,14 @@
   .caption { min-height: 3.8rem; font-size: 0.88rem; }
 }
 
+/* A high-contrast theme would recolour the slate, and leave the chalk pale. So the slate stays dark,
+   and only its text follows the theme. */
+@media (forced-colors: active) {
+  .slate { forced-color-adjust: none; border-color: CanvasText; background: black; }
+  .caption, .slide-hint { forced-color-adjust: auto; background: Canvas; }
+  .earshot { stroke: var(--chalk); stroke-width: 2.5; }
+}
+
 @keyframes chalk-in {
   0%, 40% { opacity: 0; }
 }
