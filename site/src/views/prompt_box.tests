@@ -63,6 +63,25 @@ test "a way names its cost, and each rift keeps its own answer" {
   expect answer(tab) == letter
 }
 
+test "a way doesn't cost a rift for which there's no way" {
+  tab = open_after([Cue {}; 4])
+  for rift in [Rift.marrow, :fruitcake] { expect ask(tab, rift) == ["There's no way from here."] }
+  expect ask(tab, :duet) == ["Verse 5: Let Barnaby go."]
+
+  expect ask(open_after([Cue {}, Cue {}, Cue { fruitcake: :winifred }, Cue {}]), :knot)
+    == ["Verse 5: Let Otto go.", "That costs The Unfinished Duet."]
+  expect ask(open_after([Cue {}, Cue { let_go: :dot }, Cue {}]), :fruitcake) == [
+    "Verse 4: Let Maud go.",
+    "Verse 5: Let Maud go.",
+    "That costs The Unfinished Duet and The Marrow Affair.",
+  ]
+}
+
+test "with three or more verses left, a way costs every rift that it would lose" {
+  expect ask(open_after([Cue { let_go: :cedric }]), :marrow).last()
+    == "That costs The Granny Knot, The Lost Letter, Special Delivery and The Puffin Boat."
+}
+
 test "a rift that's waiting on its forerunner can be asked about" {
   expect ask(open_after([Cue { let_go: :barnaby }, Cue {}]), :voyage) == [
     "Verse 3: Solo for Kofi. Cake to Otto. Let Noor go.",
