@@ -46,6 +46,9 @@ pub fn advise(rift: Rift, evening: Evening) -> Advice {
   // It only says that there's no way once it has looked as far as the fifth verse.
   claim if result is not :way(_) { (result == :no_way) == (evening.verses_sung() >= 3) }
 
+  // So "There's no way from here" is said of just the rifts that a cost leaves out.
+  claim (result == :no_way) == is_past_saving(rift, evening)
+
   if mending_cue(rift, evening, 3) is some(first) {
     return :way(Way { first, second: none, cost: lost_between(evening, evening.after(first)) })
   }
@@ -81,8 +84,20 @@ spec fn does_as_it_says(way: Way, rift: Rift, now: Evening) -> Bool {
 
 spec fn is_cost(cost: [Rift], now: Evening, later: Evening) -> Bool {
   every it: Rift {
-    cost.has(it) == (not standing_of(it, now).is_lost() and standing_of(it, later).is_lost())
+    cost.has(it)
+      == (not standing_of(it, now).is_lost()
+        and standing_of(it, later).is_lost()
+        and not is_past_saving(it, now))
   }
+}
+
+// Two verses at most are left, and no jobs in them would mend the rift.
+spec fn is_past_saving(rift: Rift, evening: Evening) -> Bool {
+  evening.verses_sung() >= 3
+    and (every cue: Cue { not mends(rift, evening, cue) })
+    and every first: Cue {
+      every second: Cue { not mends_in_two(rift, evening, first, second) }
+    }
 }
 
 pub fn ending_on(chord: Chord, evening: Evening) -> Ending? {

@@ -72,7 +72,9 @@ test "in the plain model, each way works at its cost, and no short way is better
   sung = each(eventful)[..each(0..5)]
   now = played(sung)
   outcomes = short_ways(5 - sung.size).map(cues => (cues, mended_after(now, cues)))
-  for rift in Rift.all.filter(it => not now.mended.has(it)) {
+  unmended = Rift.all.filter(it => not now.mended.has(it))
+  hopeless = unmended.filter(it => asked(it, sung) == :no_way)
+  for rift in unmended {
     rivals = outcomes.filter(it => it.1.has(rift)).map(it => it.0)
     :way(way) = asked(rift, sung) else {
       expect rivals == []
@@ -82,7 +84,8 @@ test "in the plain model, each way works at its cost, and no short way is better
     cues: List<Cue> = if way.second is some(second) { [way.first, second] } else { [way.first] }
     later = played(sung + cues)
     expect later.mended.has(rift)
-    expect way.cost == Rift.all.filter(it => later.is_lost(it) and not now.is_lost(it))
+    newly_lost = Rift.all.filter(it => later.is_lost(it) and not now.is_lost(it))
+    expect way.cost == newly_lost.filter(it => not hopeless.has(it))
     expect rivals.all(it => (cues.size, jobs_in(cues)) <= (it.size, jobs_in(it)))
   }
 }
