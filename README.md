@@ -29,7 +29,8 @@ You can go back a verse at any time, and if you're stuck, each rift has a pencil
 
 The prompter starts from the verses that have been sung, ignores unsung jobs, and says nothing until it's asked.
 
-- **Rifts.** While a verse is being chosen, the open rift offers "Ask the prompter", unless it's mended or called lost. The prompter looks at this verse and the next, never past the fifth, and gives the way with the fewest verses, then the fewest jobs. It names the cost, if there is one: each rift that isn't called lost now, but would be after that way. With no way, it says "There's no way from here." if one or two verses are left, and otherwise "Not in the next two verses."
+- **Rifts.** While a verse is being chosen, the open rift offers "Ask the prompter", unless it's mended or called lost. The prompter looks at this verse and the next, never past the fifth, and gives the way with the fewest verses, then the fewest jobs. With no way, it says "There's no way from here." if one or two verses are left, and otherwise "Not in the next two verses."
+- **A way's cost** is each rift that isn't called lost now, but would be after that way, apart from those of which the prompter would now say "There's no way from here." With none, there's no cost line. With three or more verses left the prompter can't see to the end, so a cost may then name a rift that no jobs could have mended.
 - **Chords.** While verse 5 is being chosen, the programme offers all seven, and marks those whose parties the scrapbook lacks. The prompter gives the jobs that end on the chord and mend the most rifts, then the fewest jobs, and says how many the evening will have mended. If no jobs end on it, it says "There's no way from here."
 - **"Chalk it in"** replaces all unsung jobs with the way's jobs for this verse. It doesn't sing.
 - **An answer stays** until you sing, go back, start again or reload. Each rift keeps its own, and shows it whenever it's open. Of the chords, only the latest one asked for is shown.
@@ -100,7 +101,8 @@ The proofs are in site/src/rules, but for one in app.stet. All of them leave out
 - Only tested: the words that the page shows for each of those, and its promises and warnings about the verse that's being chosen.
 
 **The prompter's ways do just what it says, and it never denies one that it could have seen.**
-- Proved: a way for a rift, sung as given, mends it by the fifth verse, and its cost is exactly the rifts that are then newly called lost. Jobs for a chord end on that chord, with just as many mended as it says.
+- Proved: a way for a rift, sung as given, mends it by the fifth verse. Jobs for a chord end on that chord, with just as many mended as it says.
+- Proved: a way never costs a rift for which the prompter says there's no way. Its cost is exactly the other rifts that are then newly called lost.
 - Proved: if any jobs mend the rift in this verse or the next, the prompter gives a way with the fewest verses, and then the fewest jobs. It says "no way" only once it has looked as far as verse 5. It doesn't look for the lowest cost, so another way that's just as short may lose fewer rifts.
 - Proved: if any jobs end on the chord, the prompter gives the ones that mend the most rifts, with as few jobs as will do that.
 - Proved: trying a cue out gives the same evening that the page performs once it's sung.

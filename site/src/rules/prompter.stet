@@ -146,9 +146,29 @@ fn Ending.beats(self, rival: Ending) -> Bool {
 }
 
 fn lost_between(now: Evening, later: Evening) -> List<Rift> {
+  proved require not now.is_over() and later.carries_on_from(now)
   claim is_cost(result, now, later)
 
-  Rift.all.filter(it => standing_of(it, later).is_lost() and not standing_of(it, now).is_lost())
+  Rift.all.filter(it => is_given_up(it, now, later))
+}
+
+// The search comes last, since it can take as long as the one for the way itself.
+fn is_given_up(rift: Rift, now: Evening, later: Evening) -> Bool {
+  proved require not now.is_over() and later.carries_on_from(now)
+
+  standing_of(rift, later).is_lost()
+    and not standing_of(rift, now).is_lost()
+    and not has_no_way(rift, now)
+}
+
+fn has_no_way(rift: Rift, evening: Evening) -> Bool {
+  proved require not evening.is_over() and not evening.is_mended(rift)
+  claim result == is_past_saving(rift, evening)
+
+  verses_left = verse_count - evening.verses_sung()
+  verses_left <= 2
+    and mending_cue(rift, evening, 3) is none
+    and (verses_left == 1 or mending_pair(rift, evening) is none)
 }
 
 // The two cues with the fewest jobs between them, of those that mend the rift in the second verse.

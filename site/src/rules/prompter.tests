@@ -12,9 +12,12 @@ test "a way of two verses is one verse long once its first has been sung" {
 
 test "the cost is reckoned at the end of the way" {
   first = Cue { let_go: :pip }
-  expect asked(:letter, good_start[..3]) == :way(Way { first, second: none, cost: [:voyage] })
+  expect asked(:letter, good_start[..3]) == :way(Way { first, second: none, cost: [] })
   expect asked(:wedding, good_start[..3])
-    == :way(Way { first, second: Cue {}, cost: [:fruitcake, :punch, :rota, :voyage] })
+    == :way(Way { first, second: Cue {}, cost: [:fruitcake, :punch, :rota] })
+
+  // Both ways lose The Puffin Boat too.
+  expect asked(:voyage, good_start[..3]) == :no_way
 }
 
 test "a way may mend a forerunner first" {
@@ -38,9 +41,15 @@ test "a way comes and goes with the draught" {
 }
 
 test "a rift that's lost already is no part of the cost" {
+  // Winifred has heard the gossip, which loses the knot, the letter and the wedding.
+  expect asked(:marrow, [Cue {}, Cue { let_go: :winifred }]) is :way(way)
+    and way.cost == [:punch, :voyage]
+}
+
+test "nor is one that has no way" {
   :way(way) = asked(:duet, [Cue {}; 4]) else panic("there's no way")
   expect [Singer.barnaby, :noor, :felix].any(it => way.first == Cue { let_go: it })
-  expect way.second is none and way.cost == [:marrow, :fruitcake]
+  expect way.second is none and way.cost == []
 }
 
 fn jobs_in(cues: [Cue]) -> Int {

@@ -48,14 +48,14 @@ test "a way ignores the unsung jobs, and replaces them when it's chalked in" {
 
 test "a way names its cost, and each rift keeps its own answer" {
   tab = open_after(good_start[..3])
-  letter: List<Text> = ["Verse 4: Let Pip go.", "That costs The Puffin Boat."]
+  letter: List<Text> = ["Verse 4: Let Pip go."]
   expect ask(tab, :letter) == letter
   open_rift(tab, :wedding)
   expect answer(tab) == [] and tab.is_visible("Stuck? Read the pencil note")
   expect ask(tab, :wedding) == [
     "Verse 4: Let Pip go.",
     "Verse 5: Just sing.",
-    "That costs Mother's Fruitcake, A Remark About Punch, The Flower Rota and The Puffin Boat.",
+    "That costs Mother's Fruitcake, A Remark About Punch and The Flower Rota.",
   ]
   tab.click("Story so far")
   tab.click("Unfinished business")
@@ -107,10 +107,7 @@ test "with no way, the prompter says whether it has looked to the end" {
 
 test "an answer stays while jobs change, even once they would mend the rift" {
   tab = open_after([Cue {}; 4])
-  way: List<Text> = [
-    "Verse 5: Let Barnaby go.",
-    "That costs The Marrow Affair and Mother's Fruitcake.",
-  ]
+  way: List<Text> = ["Verse 5: Let Barnaby go."]
   expect ask(tab, :duet) == way
   tab.click("Chalk it in")
   expect tab.is_visible("♥ They'll make it up if you sing now.") and answer(tab) == way
