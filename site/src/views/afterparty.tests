@@ -216,3 +216,59 @@ test "Maud and Dot don't reach for cold tea that they've never heard of" {
   expect land_together(tab, "Maud", "Dot") and not land_together(tab, "Otto", "Winifred")
   expect headings(tab) == ["How They Came Down"] and near_miss_lines(tab) == []
 }
+
+// Each landing, as who comes down and where.
+fn landings_told(tab: BrowserTab) -> List<(Text, Text)> {
+  tab.texts(css(".huddle b")).map(line => {
+    sentence = line.replace(" comes down alone ", "|").replace(" come down together ", "|")
+    (who, some(place)) = sentence.cut('|') else panic("it has another form")
+    (Text(who), Text(place))
+  })
+}
+
+test "with no jobs at all, eight landings are in eight places, also after a reload" {
+  tab = party_after([Cue {}; 5])
+  told = landings_told(tab)
+  expect told.map(it => it.0) == [
+    "Cedric",
+    "Barnaby",
+    "Noor",
+    "Felix",
+    "Iris, Otto, Gus, Pip and Winifred",
+    "Maud",
+    "Kofi",
+    "Dot",
+  ]
+  expect told[..4].map(it => it.1) == [
+    "beside the mince pies.",
+    "through the paper chains.",
+    "on the piano.",
+    "in the front row's laps.",
+  ]
+  expect Set.of(told.map(it => it.1)).size == 8
+
+  whole = tab.texts(css(".afterparty"))
+  tab.reload()
+  expect tab.texts(css(".afterparty")) == whole
+}
+
+test "twelve who come down alone do so in twelve places, and the first has the ladder" {
+  told = landings_told(party_after([
+    Cue { solo: :barnaby, fruitcake: :pip, let_go: :iris },
+    Cue { solo: :felix, fruitcake: :cedric, let_go: :otto },
+    Cue { solo: :barnaby, fruitcake: :felix, let_go: :noor },
+    Cue { solo: :winifred, fruitcake: :cedric, let_go: :maud },
+    Cue { solo: :iris, let_go: :dot },
+  ]))
+  expect told.map(it => it.0) == Singer.all.map(it => Text(it.label))
+  expect Set.of(told.map(it => it.1)).size == 12
+  expect told[1].1 == "by ladder, at midnight."
+}
+
+test "nobody leaves the snowed-in hall, and Otto's hat is only where the book is left" {
+  tab = party_after([Cue {}; 5])
+  lines = tab.texts(css(".afterparty p"))
+  expect tab.texts(css(".afterparty h2")) == ["The Snowing In"]
+  expect lines.filter(it => it.contains("Otto's hat")) == [knot_line]
+  expect lines.filter(it => it.contains("away") or it.contains("home")) == []
+}
