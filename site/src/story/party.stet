@@ -3,6 +3,7 @@
 import ../rules/cast { Singer }
 import ../rules/chord { Chord }
 import ../rules/formation { Formation }
+import ../rules/landing { Landing }
 import ../rules/near_miss { NearMiss }
 import ../rules/rifts { Rift }
 import ./people { listed }
@@ -39,22 +40,9 @@ pub fn harmony(chord: Chord, formation: Formation) -> Text {
 
 pub const basses_in_rafters = "All three basses finish in the rafters. They carve their initials there, and ask if it might be the back row from now on."
 
-// Those who hang together come down together, in a place that depends on their average height.
-pub fn landing(huddle: [Singer], formation: Formation) -> Text {
-  require not huddle.is_empty()
-
-  place = perch(huddle.sum(singer => Int(formation.spot(singer).pitch)) / huddle.size)
-  verb = if huddle.size == 1 { "comes down alone" } else { "come down together" }
-  "{listed(huddle)} {verb} {place}."
-}
-
-table perch(pitch: Int) -> Str {
-  0..=1  => "in the front row's laps"
-  2..=3  => "beside the mince pies"
-  4..=5  => "on the piano"
-  6..=7  => "in the Christmas tree"
-  8..=10 => "through the paper chains"
-  else   => "by ladder, at midnight"
+pub fn descent(landing: Landing) -> Text {
+  verb = if landing.singers.size == 1 { "comes down alone" } else { "come down together" }
+  "{listed(landing.singers)} {verb} {landing.place.words}."
 }
 
 // A singer's night depends on whether they ended on a note of the chord.
@@ -106,4 +94,9 @@ pub table so_nearly(miss: NearMiss) -> Str {
   :punch     => "Kofi leaves honey and one clove by Dot's coat, unsigned."
   :letter    => "Pip fetches her letter from behind the clock, and can't look at Felix."
   :rota      => "Maud brings Iris a leek, label and all, and loses her nerve."
+}
+
+pub table farewell(is_anything_mended: Bool) -> Str {
+  true  => "No evening has room for everything. But the goose can be patched."
+  false => "Everyone goes home with the grudge that they came with. But the goose can be patched."
 }

@@ -1,10 +1,10 @@
 // The story of the party.
 import ../chalk/figure { Faces }
 import ../chalk/lettering { Squeaky }
-import ../rules/cast { Singer }
 import ../rules/chord { Chord, are_basses_in_rafters, chord_of }
 import ../rules/evening { Evening }
 import ../rules/formation { Formation }
+import ../rules/landing { Landing, landings }
 import ../rules/near_miss { near_misses }
 import ../story/party
 
@@ -32,23 +32,17 @@ pub view Afterparty(evening: Evening) {
       </p>
     }
     <h3><Squeaky text="How They Came Down"/></h3>
-    for at, huddle in @formation.huddles() key at {
-      <Huddle singers={huddle} formation={@formation} last_chord={@last_chord}/>
+    for at, landing in landings(@formation) key at {
+      <Huddle landing={landing} formation={@formation} last_chord={@last_chord}/>
     }
-    <p class="farewell">
-      if evening.mendings.is_empty() {
-        "Everyone goes home with the grudge that they came with. But the goose can be patched."
-      } else {
-        "No evening has room for everything. But the goose can be patched."
-      }
-    </p>
+    <p class="farewell">{party.farewell(not evening.mendings.is_empty())}</p>
   </article>
 }
 
-view Huddle(singers: [Singer], formation: Formation, last_chord: Chord) {
+view Huddle(landing: Landing, formation: Formation, last_chord: Chord) {
   <div class="huddle">
-    <p><b>{party.landing(singers, formation)}</b></p>
-    for singer in singers {
+    <p><b>{party.descent(landing)}</b></p>
+    for singer in landing.singers {
       <p class="night">
         <Faces singers={[singer]}/>
         {party.night_of(singer, last_chord.has(formation.spot(singer).pitch))}

@@ -3,6 +3,7 @@ import ../helpers { conduct, choose, head_of, open_after, open_muted }
 import ../rules/cue { Cue }
 import ../rules/pencil
 import ../rules/rehearsals
+import ../rules/cast { Singer }
 
 with test_tabs
 
