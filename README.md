@@ -54,6 +54,7 @@ A rift is a near miss when it's left unmended and its pair come down together, i
 - A tie arches over its pair, unless it would run through fewer other singers by hanging under them. In a crowd it may still pass behind someone.
 - The chord's name is in the slate's corner, or on a line above the drawing if that has to be slid.
 - The party tells the epilogues first, then the near misses, and then the landings, with a line for each singer.
+- A landing's place suits its singers' average height. The first to be told at each of six heights has that height's usual place, such as the piano, and later ones have others.
 - When a verse has a scene, or the party begins, the page scrolls just far enough to show its title and first paragraph. After "On to verse …" it scrolls just far enough to show the slate and the jobs, or on a screen that's too short, the jobs and the foot of the slate. Nothing moves if they're in sight already, or when a verse has no scene. A reload keeps your place, and starting again goes to the top of the page.
 - Before verse 1, a phone shows the tip about letting Barnaby go just above the jobs, so that both are on a first screen of 390 by 800. A wider screen has it in the programme.
 - In a high-contrast theme, light or dark, the slate is plain black with bolder chalk, and the rest of the page takes the theme's colours.
@@ -118,6 +119,11 @@ The proofs are in site/src/rules, but for one in app.stet. All of them leave out
 **Where everyone hangs makes the final chord.**
 - Proved: no other chord has more singers on it than the one that's named. A draw goes to the chord with more singers on its root, and then to the earlier in the scale.
 - Only tested: working out which singers are on each chord, from their heights and its notes. The proof above takes that as given, and so do the prompter's. Who comes down together at the party is only tested too.
+
+**No two landings of a party are in the same place.**
+- Proved: however the choir hangs, each group that comes down together has one landing, and no two landings have the same words for their place.
+- Only tested: that a place suits the height, and that the first landing at a height has the usual one. A search that isn't part of the project found that no height can have more landings than it has places. If one did, the rest would take the nearest that are free.
+- Only tested, and only by a list of words: that no line has anyone leave the hall that night, or moves something that a near miss uses, such as Otto's hat.
 
 **No rift gets both an epilogue and a near miss, and a near miss mends nothing.**
 - Proved: no mended rift is a near miss, and nor is a proposal. Any other rift is one exactly when its pair share a landing and the news has reached those who act on it. They come once each, in the programme's order. Working out the landings is only tested.

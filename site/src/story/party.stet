@@ -1,5 +1,6 @@
 // The party, which is told from the last chord. Only the epilogues and the near misses mention any
-// news, and both wait for it, so nobody here acts on something that they may not have heard.
+// news, and both wait for it, so nobody here acts on something that they may not have heard. The
+// other lines go with every chord's opening, so they have to be true even in a snowed-in hall.
 import ../rules/cast { Singer }
 import ../rules/chord { Chord }
 import ../rules/formation { Formation }
@@ -52,15 +53,15 @@ pub table night_of(singer: Singer, is_in_tune: Bool) -> Str {
   :barnaby  | true  => "Barnaby hums all night, like a contented hive."
   :barnaby  | false => "Barnaby stands behind things, out of habit."
   :noor     | true  => "Noor isn't asked about a single rash."
-  :noor     | false => "Noor is called away to a hamster."
-  :felix    | true  => "Felix gets everyone's coat to the right address."
+  :noor     | false => "Noor is handed a hamster, while she's here."
+  :felix    | true  => "Felix delivers the sausage rolls, and gets a signature for every one."
   :felix    | false => "Felix is bitten by somebody's fur collar."
   :iris     | true  => "Iris is heard to play boogie-woogie."
   :iris     | false => "Iris maintains that hers was the right note."
   :maud     | true  => "Maud is asked for a second slice, and has to sit down."
   :maud     | false => "Maud finds her cake holding a door open."
   :otto     | true  => "Otto bends a poker into a swan."
-  :otto     | false => "Otto's hat doesn't come down until Tuesday."
+  :otto     | false => "Otto's voice doesn't come down until Tuesday."
   :gus      | true  => "Gus smiles, and is asked if he's well."
   :gus      | false => "Gus measures the sprouts."
   :kofi     | true  => "Kofi says that he's happy, so he is."
@@ -74,12 +75,12 @@ pub table night_of(singer: Singer, is_in_tune: Bool) -> Str {
 }
 
 pub table epilogue(rift: Rift) -> Str {
-  :duet      => "Barnaby and Iris finish their duet in the car park, in their own voices. It has taken thirty years and four minutes."
+  :duet      => "Barnaby and Iris finish their duet over the washing-up, in their own voices. It has taken thirty years and four minutes."
   :knot      => "Winifred keeps Otto on as marshal, and teaches him the bowline."
-  :marrow    => "Gus leaves a marrow on the vicarage step. Cedric leaves a cardigan on Gus's."
+  :marrow    => "Within the week, Gus leaves a marrow on the vicarage step. Cedric leaves a cardigan on Gus's."
   :fruitcake => "Maud and Dot bake next year's cake together. One person can lift it."
   :punch     => "Dot's new punch is called the Ferryman. The old one is doing well on the ferry."
-  :letter    => "Pip writes to accept her place, and Felix takes the letter there himself. She starts in September."
+  :letter    => "Pip writes to accept her place, and in January Felix takes the letter there himself. She starts in September."
   :rota      => "Iris and Maud do the flowers together. There's always one orange gladiolus."
   :wedding   => "Felix and Noor are married in June. The goat eats the bouquet."
   :voyage    => "A postcard comes from Kofi and Noor, slightly pecked. The puffins are all well."
@@ -98,5 +99,5 @@ pub table so_nearly(miss: NearMiss) -> Str {
 
 pub table farewell(is_anything_mended: Bool) -> Str {
   true  => "No evening has room for everything. But the goose can be patched."
-  false => "Everyone goes home with the grudge that they came with. But the goose can be patched."
+  false => "Everyone still has the grudge that they came with, hardly worn. But the goose can be patched."
 }

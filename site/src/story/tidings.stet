@@ -19,7 +19,7 @@ pub table words(news: News) -> Str {
   :goat    => "Gus's prize marrow turned up inside the Hendersons' goat. So did the rosette."
   :tea     => "On a card in hymn book 94: soak the fruit in cold tea, and tell both girls."
   :wassail => "Six apples, a quart of cider, honey to taste, and one clove. One."
-  :clock   => "The college did write to Pip. The letter is behind Winifred's clock."
+  :clock   => "The college did write to Pip. Winifred put the letter behind the hall clock."
   :leeks   => "Gus tore the bottom off the flower rota, to label his leeks."
   :ring    => "Stay in Little Umbrage, and marry me."
   :boat    => "Sail north with me for good. There are puffins with no vet at all."

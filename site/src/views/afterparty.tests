@@ -28,8 +28,8 @@ test "the party is told from where everyone hangs" {
   expect tab.texts(css(".huddle b")) == [
     "Cedric, Noor, Felix, Iris, Pip and Maud come down together in the Christmas tree.",
     "Barnaby comes down alone through the paper chains.",
-    "Otto, Dot and Winifred come down together in the Christmas tree.",
-    "Gus comes down alone through the paper chains.",
+    "Otto, Dot and Winifred come down together on top of the hymn book cupboard.",
+    "Gus comes down alone with most of the mistletoe.",
     "Kofi comes down alone beside the mince pies.",
   ]
   expect tab.has_text(css(".afterparty"), "Gus measures the sprouts.")
