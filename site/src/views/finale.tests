@@ -28,3 +28,19 @@ test "an A at the ceiling is clear of the chord's name and the goose's sigh" {
   expect are_clear(letter, tab.bounding_box(css(".chord-name .strokes")))
   expect are_clear(letter, tab.bounding_box(css(".goose .strokes")))
 }
+
+// Five solos take anyone to the ceiling, and five fruitcakes to the floor.
+test "from floor to ceiling, in any column, each letter is clear of all other lettering" {
+  set_time_limit(120s)
+  singer = each(Singer.all)
+  tab = party_on_screen(1280, each([Cue { solo: singer }; 5], [Cue { fruitcake: singer }; 5]))
+  for width in [1280, 390] {
+    tab.resize(width, 800)
+    lettering = tab.bounding_boxes(css(".slate .strokes"))
+    letters = tab.bounding_boxes(css(".letter .strokes"))
+    expect letters.size == 12 and lettering.size == 26
+    for letter in letters {
+      expect lettering.filter(it => not are_clear(letter, it)) == [letter]
+    }
+  }
+}
