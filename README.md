@@ -52,7 +52,7 @@ A rift is a near miss when it's left unmended and its pair come down together, i
 - The programme's "Too late" counts verses, and not distance. So it may still offer a rift for which the prompter has no way.
 - A party goes in the scrapbook as the fifth verse is sung, even if you go back without reading it.
 - A tie arches over its pair, unless it would run through fewer other singers by hanging under them. In a crowd it may still pass behind someone.
-- The chord's name is in the slate's corner, or on a line above the drawing if that has to be slid.
+- The chord's name is in the slate's corner, or on a line above the drawing if that has to be slid. It and the goose's sigh are above the highest that a note's letter can be.
 - The party tells the epilogues first, then the near misses, and then the landings, with a line for each singer.
 - A landing's place suits its singers' average height. The first to be told at each of six heights has that height's usual place, such as the piano, and later ones have others.
 - When a verse has a scene, or the party begins, the page scrolls just far enough to show its title and first paragraph. After "On to verse …" it scrolls just far enough to show the slate and the jobs, or on a screen that's too short, the jobs and the foot of the slate. Nothing moves if they're in sight already, or when a verse has no scene. A reload keeps your place, and starting again goes to the top of the page.

@@ -29,7 +29,8 @@ view Rafters() {
   </g>
 }
 
-// The parade's balloon, with its head through the skylight.
+// The parade's balloon, with its head through the skylight. Its sigh floats above the note's letter
+// of a singer at the ceiling.
 view Goose() {
   <g class="goose">
     <path
@@ -38,7 +39,7 @@ view Goose() {
     />
     <path class="beak" d="M118 -10l34 8l-32 6l26 12l-34 -3z"/>
     <path d="M90 -10q7 7 14 0M22 -33q8 30 0 63M46 -33q5 18 2 38"/>
-    <Chalked text="pfffffff" x={214} y={6} scale={1.7}/>
+    <Chalked text="pfffffff" x={214} y={-18} scale={1.7}/>
   </g>
 }
 

@@ -35,11 +35,11 @@
 
 .caption i { color: var(--dust); }
 
-.chord-name { display: block; width: 9rem; margin-inline: auto; color: var(--gold); pointer-events: none; }
+.chord-name { display: block; width: 9rem; margin: 0.55rem auto 0; color: var(--gold); pointer-events: none; }
 
 /* Where the whole drawing fits, nothing can slide under its corner, so the name goes there. */
 @container (width >= 36rem) {
-  .chord-name { position: absolute; top: 0; right: 0; width: calc(100% * 240 / 1110); }
+  .chord-name { position: absolute; top: 0; right: 0; width: calc(100% * 240 / 1110); margin: 0; }
 }
 
 .wind { color: var(--dust); }

@@ -59,17 +59,18 @@ view Wind(draught: Draught) {
   </g>
 }
 
-// This is a drawing of its own, so that it stays put when the rest of the slate is slid.
+// This is a drawing of its own, so that it stays put when the rest of the slate is slid. In the
+// corner, it ends above the note's letter of a singer at the ceiling.
 view ChordName(formation: Formation) {
   live sounding = chord_of(formation)
 
   <svg
     class="chord-name"
-    viewBox="0 0 240 50"
+    viewBox="0 0 240 34"
     role="img"
     aria-label="The choir is sounding {@sounding.label}"
   >
-    <Chalked text={@sounding.label} x={120} y={42} scale={2.2}/>
+    <Chalked text={@sounding.label} x={120} y={28} scale={2.2}/>
   </svg>
 }
 
