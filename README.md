@@ -10,10 +10,6 @@ A story game for the browser. The parade's goose has sighed its helium into the 
 
 It's written in Stet, whose pages are experimental. This one has only been tried in Chromium.
 
-## A question for the owner
-
-**Should a pair who come down together without their news get some other line?** Six of the seven near-miss lines show someone acting on the rift's news, and SPEC.md says that nobody acts on news that hasn't reached them. So such a line is left out until they've heard it, though the ticket makes no such exception. For example, if Dot is let go in verse 2 and there are no other jobs, she comes down with Maud, but neither has heard of the cold tea, and nothing is said of it. To tell those too, each rift would need a second line that relies on no news.
-
 ## How to play
 
 Before each verse, choose a job on the ledge (or press 1, 2 or 3), and pick a singer.
@@ -40,7 +36,7 @@ The prompter starts from the verses that have been sung, ignores unsung jobs, an
 
 A rift is a near miss when it's left unmended and its pair come down together, in one landing. The party tells these under "So Nearly", in the programme's order and with the pair's faces, and leaves out the heading if there's nothing to tell. The two proposals have none.
 
-- **A line is told only if whoever acts in it has the rift's news,** from anyone. Winifred must have heard who tied the goose, Gus what the goat ate, both Maud and Dot the lost ingredient, Kofi the honey wassail, Pip what's behind the clock, and Maud what labels the leeks. Barnaby acts on his own apology, so he needs to hear nothing.
+- **A line is told only if whoever acts in it has the rift's news,** from anyone. Winifred must have heard who tied the goose, Gus what the goat ate, both Maud and Dot the lost ingredient, Kofi the honey wassail, Pip what's behind the clock, and Maud what labels the leeks. Barnaby acts on his own apology, so he needs to hear nothing. A pair who land together without their news get no line.
 - No rift gets both an epilogue and a near miss.
 - A near miss mends nothing. The tally, the ties, the chord and the scrapbook take no notice of it.
 
@@ -48,6 +44,7 @@ A rift is a near miss when it's left unmended and its pair come down together, i
 
 - The browser keeps one evening, the one that was saved last. If you sing in a second tab and reload the first, the first evening is gone. The scrapbook keeps what both found.
 - Jobs that haven't been sung don't outlast a reload, and that includes those of a verse that you've just gone back on.
+- If both suitors propose to Noor in one verse, she accepts Felix.
 - What's said in a scene isn't a whisper. Kofi gives Dot the recipe in theirs, but she isn't recorded as knowing it, and may be told it again.
 - The programme's "Too late" counts verses, and not distance. So it may still offer a rift for which the prompter has no way.
 - A party goes in the scrapbook as the fifth verse is sung, even if you go back without reading it.
