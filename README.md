@@ -105,7 +105,7 @@ The proofs are in site/src/rules, but for one in app.stet. All of them leave out
 - Proved: if any jobs end on the chord, the prompter gives the ones that mend the most rifts, with as few jobs as will do that.
 - Proved: trying a cue out gives the same evening that the page performs once it's sung.
 - Only tested: when the prompter is offered, the words of its answers, when they go, the marks on the chords, "Chalk it in", and that asking saves nothing.
-- Only measured: that an answer comes within two seconds. Nothing is worked out until it's asked for. The slowest of some 19,000 questions, most of them from a search for slow ones, took 0.35 s in Chromium on the build machine, and a chord took under 0.1 s. `stet profile site/src/views/prompt_box.tests --only slowest` times it again.
+- Only measured: that an answer comes within two seconds. Nothing is worked out until it's asked for. The slowest come before verse 4, when each rift in a cost needs a search of its own. A search for slow questions found none that took over 0.65 s in Chromium on the build machine, and a chord took under 0.1 s. `stet profile site/src/views/prompt_box.tests --only slowest` times them again.
 
 **The jobs and ties move people as "How to play" says.**
 - Proved: the solo lifts three steps, the fruitcake sinks three, and each tugs its holder's friends one step. Those add up, and stop at the ceiling and the floor, so no friendship can cancel a job. The ties are just the old friendships and the pairs who have made it up.

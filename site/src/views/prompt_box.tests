@@ -250,7 +250,16 @@ test "both kinds of answer fit a phone, and can be tapped" {
     and not tab.overflows_horizontally(css(".leaf"))
 }
 
-// A search for slow questions ended at this one, so it's the one to give to `stet profile`.
+// Searches for slow questions ended at these two, so they're the ones to give to `stet profile`.
+test "the slowest cost that's known names just the one rift that has a way" {
+  tab = open_after([
+    Cue { solo: :iris, fruitcake: :felix, let_go: :winifred },
+    Cue { solo: :otto, fruitcake: :kofi, let_go: :iris },
+    Cue { solo: :pip, fruitcake: :noor, let_go: :otto },
+  ])
+  expect ask(tab, :marrow).last() == "That costs A Remark About Punch."
+}
+
 test "the slowest way that's known, chalked in and sung, mends its rift at the cost that was named" {
   tab = open_after([
     Cue { solo: :pip, fruitcake: :dot, let_go: :otto },
