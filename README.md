@@ -88,7 +88,7 @@ The proofs are in site/src/rules, but for one in app.stet. All of them leave out
 
 **What's been sung stays sung, unless you go back or start again.**
 - Proved: singing a verse keeps every earlier position, whisper and reconciliation, and no rift is mended twice. Playing any five cues or fewer never panics.
-- Proved: the page only starts the evening again after asking, and getting a yes. That goes for "From the top" and "Another evening" alike.
+- Proved: starting again always asks first, and needs a yes. That covers every use of `start_over`, which is what "From the top" and "Another evening" do. That nothing else wipes the evening is only tested.
 - Checked as the page opens: a saved evening has at most five cues, and gives nobody two jobs. Any other is set aside.
 - Only tested: that the evening is still there after a reload. A second tab can replace it, as "Smaller rules" says.
 
