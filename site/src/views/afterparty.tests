@@ -39,6 +39,29 @@ test "the party is told from where everyone hangs" {
   expect tab.count(css(".basses")) == 0
 }
 
+test "two verses' jobs can lead to The Goose Chase, The Lantern Walk or The Barn Dance" {
+  (first, second, title, chord) = each(
+    (Cue { solo: :maud }, Cue { fruitcake: :barnaby }, "The Goose Chase", "B diminished"),
+    (Cue { solo: :cedric }, Cue { solo: :felix }, "The Lantern Walk", "A minor"),
+    (Cue { solo: :felix, let_go: :noor }, Cue { fruitcake: :iris }, "The Barn Dance", "G major"),
+  )
+  tab = party_after([first, second, Cue {}, Cue {}, Cue {}])
+  expect tab.texts(css(".afterparty h2")) == [title]
+  expect tab.texts(css(".harmony"))[0].starts_with("7 of the 12 are on {chord},")
+}
+
+test "a singer who is alone in missing the chord is named alone" {
+  tab = party_after([
+    Cue { solo: :felix },
+    Cue { solo: :otto },
+    Cue { fruitcake: :winifred },
+    Cue {},
+    Cue {},
+  ])
+  expect tab.texts(css(".harmony"))
+    == ["11 of the 12 are on C major, with other suggestions from Noor."]
+}
+
 test "the basses can be left in the rafters, with nothing mended" {
   tab = party_after([Cue {}, Cue {}, Cue {}, Cue { solo: :otto }, Cue { solo: :barnaby }])
   expect tab.count(css(".basses")) == 1 and tab.count(css(".epilogue")) == 0
@@ -245,6 +268,12 @@ test "with no jobs at all, eight landings are in eight places, also after a relo
     "through the paper chains.",
     "on the piano.",
     "in the front row's laps.",
+  ]
+  expect tab.texts(css(".huddle b"))[4..] == [
+    "Iris, Otto, Gus, Pip and Winifred come down together with most of the mistletoe.",
+    "Maud comes down alone on the back half of the pantomime horse.",
+    "Kofi comes down alone in the manger.",
+    "Dot comes down alone on the tombola, which is still turning.",
   ]
   expect Set.of(told.map(it => it.1)).size == 8
 

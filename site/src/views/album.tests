@@ -42,3 +42,25 @@ test "two tabs paste into the same scrapbook" {
   conduct(second, pencil.cues_for(:knot))
   expect totals(first) == "2 of 9 reconciliations · 0 of 7 parties · most in one evening: 1"
 }
+
+test "a party is pasted in as verse 5 is sung, even if the conductor goes back without reading it" {
+  tab = open_muted()
+  conduct(tab, [Cue {}; 5])
+  tab.click("Back a verse")
+  expect tab.texts(css(".chords button:not(:has(.star))")) == ["E minor"]
+  expect tab.count(css(".chords .star")) == 6
+  expect totals(tab) == "0 of 9 reconciliations · 1 of 7 parties · most in one evening: 0"
+  expect tab.texts(css(".found b")) == ["The Snowing In"]
+}
+
+test "a scrapbook that can't be read starts afresh, and the evening goes on" {
+  tab = open_muted()
+  conduct(tab, [Cue { let_go: :barnaby }])
+  tab.store(:local, "scrapbook", "goose")
+  tab.reload()
+  expect tab.texts(css(".tally")) == ["Verse 2 of 5 · 1 mended"]
+  expect totals(tab) == "0 of 9 reconciliations · 0 of 7 parties · most in one evening: 0"
+  tab.click("Close")
+  tab.click("Sing verse 2")
+  expect totals(tab) == "1 of 9 reconciliations · 0 of 7 parties · most in one evening: 1"
+}

@@ -95,6 +95,19 @@ test "opening a rift lights up its singers and its news" {
   expect tab.count(css(".spotlight, .sought, .grievance")) == 0
 }
 
+test "the open rift closes once it's mended, but otherwise stays, as does the job in hand" {
+  tab = after([Cue { let_go: :barnaby }])
+  expect tab.count(css(".summary[aria-expanded=true], .spotlight")) == 0
+  expect tab.attribute(css(".take-up[aria-pressed=true]"), "aria-label") == "Let go"
+
+  tab.click(css("li[data-rift=marrow] .summary"))
+  tab.click("Sing verse 2")
+  tab.click("On to verse 3")
+  expect tab.texts(css(".summary[aria-expanded=true] .title")) == ["The Marrow Affair"]
+  expect tab.count(css(".spotlight")) == 2
+  expect tab.count(css("[data-singer=gus] .spotlight, [data-singer=cedric] .spotlight")) == 2
+}
+
 test "every rift's line is right all through an eventful evening" {
   walk.check_each([], walk.through(each(rehearsals.eventful)), expect_true_programme)
 }

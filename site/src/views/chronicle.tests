@@ -37,6 +37,22 @@ test "a mishap is still told when the verses have run out as well" {
   expect tab.has_text(css("[data-verse='3'] .mishap"), "Winifred hears it from Pip.")
 }
 
+test "a scene in the last verse leaves nobody ready to tell anything" {
+  tab = open_muted()
+  conduct(tab, [Cue {}; 4] + [Cue { let_go: :barnaby }])
+  expect tab.texts(css(".scene h3")) == ["The Unfinished Duet"]
+  expect tab.count(css(".sequel")) == 0
+}
+
+test "what's said in a scene isn't a whisper, so Dot is told the recipe again" {
+  tab = open_muted()
+  conduct(tab, [Cue { solo: :kofi, let_go: :barnaby }, Cue { let_go: :gus }, Cue {}, Cue {}])
+  expect tab.texts(css("[data-verse='3'] .scene h3")) == ["A Remark About Punch"]
+  expect tab.has_text(css("[data-verse='3'] .scene"), "Honey, and one clove.")
+  expect tab.texts(css("[data-verse='4'] .rumour:has([data-news=wassail]) .told"))
+    == ["Kofi tells Maud and Dot."]
+}
+
 test "every scene can be reached by clicking" {
   rift = each(Rift.all)
   cues = pencil.cues_for(rift)
