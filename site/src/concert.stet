@@ -6,8 +6,9 @@ import ./music/voices
 import ./rules/cast { Singer }
 import ./rules/chord { Chord }
 import ./rules/cue { Cue, Job }
+import ./rules/ending { Ending, ending_on }
 import ./rules/evening { Evening, perform, verse_count }
-import ./rules/prompter { Advice, Ending, advise, ending_on }
+import ./rules/prompter { Advice, advise }
 import ./rules/rifts { Rift }
 import ./rules/standing { useful_news }
 import ./scrapbook

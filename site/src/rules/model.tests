@@ -76,6 +76,10 @@ pub fn played(cues: [Cue]) -> Model {
   plain
 }
 
+pub fn jobs_in(cues: [Cue]) -> Int {
+  cues.flat_map(cue => [cue.solo, cue.fruitcake, cue.let_go]).count(it => it is not none)
+}
+
 pub fn Model.sing(edit self, cue: Cue) {
   @move(cue, [3, -3, 3, -3, 3][@verses_sung])
   before = copy self

@@ -1,6 +1,5 @@
-// The prompter, who works out a way from where the evening stands.
+// The prompter, who works out a way to mend a rift from where the evening stands.
 import ./cast { Singer }
-import ./chord { Chord, chord_of }
 import ./cue { Cue, all_cues, cues_letting_go, holders }
 import ./evening { Evening, a_rift_is_mended_only_after_its_forerunner, draught_in, verse_count }
 import ./formation { Formation, levelling_keeps_everyone_in_earshot }
@@ -14,9 +13,6 @@ pub data Way { first: Cue, second: Cue?, cost: List<Rift> }
 
 // With `not_soon`, there are verses left that the prompter hasn't looked at.
 pub type Advice = way(Way) | not_soon | no_way
-
-// A cue for the last verse, and how many rifts the whole evening will then have mended.
-pub data Ending { cue: Cue, mended: Int }
 
 pub fn advise(rift: Rift, evening: Evening) -> Advice {
   require not evening.is_over() and not evening.is_mended(rift)
@@ -98,51 +94,6 @@ spec fn is_past_saving(rift: Rift, evening: Evening) -> Bool {
     and every first: Cue {
       every second: Cue { not mends_in_two(rift, evening, first, second) }
     }
-}
-
-pub fn ending_on(chord: Chord, evening: Evening) -> Ending? {
-  require evening.verses_sung() == verse_count - 1
-
-  // The jobs end on the chord, with as many mended as it says.
-  claim if result is some(it) {
-    ends_on(chord, evening, it.cue) and it.mended == evening.after(it.cue).mendings.size
-  }
-
-  // If any jobs end on the chord, these mend more, or else as many with no more jobs.
-  claim every cue: Cue {
-    if ends_on(chord, evening, cue) { is_no_worse(result, evening, cue) }
-  }
-
-  var best: Ending? = none
-  cues = all_cues()
-  for at, cue in cues {
-    invariant every it in cues[..at] {
-      if ends_on(chord, evening, it) { is_no_worse(best, evening, it) }
-    }
-
-    if chord_of(evening.preview(cue)) != chord { continue }
-    ending = Ending { cue, mended: evening.after(cue).mendings.size }
-    if best is some(rival) and not ending.beats(rival) { continue }
-    best = ending
-  }
-
-  best
-}
-
-spec fn ends_on(chord: Chord, evening: Evening, cue: Cue) -> Bool {
-  not evening.is_over()
-    and evening.after(cue) returns _
-    and chord_of(evening.after(cue).formation()) == chord
-}
-
-spec fn is_no_worse(ending: Ending?, evening: Evening, cue: Cue) -> Bool {
-  mended = evening.after(cue).mendings.size
-  ending is some(it)
-    and (it.mended > mended or (it.mended == mended and it.cue.job_count() <= cue.job_count()))
-}
-
-fn Ending.beats(self, rival: Ending) -> Bool {
-  @mended > rival.mended or (@mended == rival.mended and @cue.job_count() < rival.cue.job_count())
 }
 
 fn lost_between(now: Evening, later: Evening) -> List<Rift> {

@@ -2,7 +2,8 @@
 import ../concert
 import ../rules/chord { Chord }
 import ../rules/cue { Cue }
-import ../rules/prompter { Ending, Way }
+import ../rules/ending { Ending }
+import ../rules/prompter { Way }
 import ../rules/rifts { Rift }
 import ../scrapbook
 import ../story/people { in_a_sentence }
