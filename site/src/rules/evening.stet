@@ -189,6 +189,8 @@ pub fn draught_in(verse: Int) -> Draught {
 
 pub fn Evening.verses_sung(self) -> Int { @formations.size }
 
+pub fn Evening.verses_left(self) -> Int { verse_count - @verses_sung() }
+
 pub fn Evening.is_over(self) -> Bool { @verses_sung() == verse_count }
 
 pub fn Evening.formation(self) -> Formation { @formations.last() else Formation() }

@@ -1,12 +1,19 @@
 // The prompter, who works out a way to mend a rift from where the evening stands.
 import ./cast { Singer }
-import ./cue { Cue, all_cues, cues_letting_go, holders }
-import ./evening { Evening, a_rift_is_mended_only_after_its_forerunner, draught_in, verse_count }
+import ./cue { Cue, Job, all_cues, cues_letting_go, holders }
+import ./evening { Evening, a_rift_is_mended_only_after_its_forerunner, draught_in }
 import ./formation { Formation, levelling_keeps_everyone_in_earshot }
 import ./rifts { Rift }
 import ./standing { a_lost_rift_is_never_mended, standing_of }
 
 part proofs/prompter
+
+// The prompter looks at this verse and the next. To look further, `Way` and `shortest_way` would
+// need a third cue.
+const verses_looked_at = 2
+
+const jobs_in_one_verse = Job.all.size
+const jobs_in_two_verses = 2 * jobs_in_one_verse
 
 // The cues for this verse and perhaps the next, and the rifts that singing them would lose.
 pub data Way { first: Cue, second: Cue?, cost: List<Rift> }
@@ -45,17 +52,13 @@ pub fn advise(rift: Rift, evening: Evening) -> Advice {
   // So "There's no way from here" is said of just the rifts that a cost leaves out.
   claim (result == :no_way) == is_past_saving(rift, evening)
 
-  if mending_cue(rift, evening, 3) is some(first) {
-    return :way(Way { first, second: none, cost: lost_between(evening, evening.after(first)) })
+  (first, second) = shortest_way(rift, evening) else {
+    return if sees_to_the_end(evening) { :no_way } else { :not_soon }
   }
 
-  verses_left = verse_count - evening.verses_sung()
-  if verses_left >= 2 and mending_pair(rift, evening) is some((first, second)) {
-    cost = lost_between(evening, evening.after(first).after(second))
-    return :way(Way { first, second, cost })
-  }
-
-  if verses_left > 2 { :not_soon } else { :no_way }
+  next = evening.after(first)
+  later = if second is some(cue) { next.after(cue) } else { next }
+  :way(Way { first, second, cost: cost_between(evening, later) })
 }
 
 // `after` never panics, so `returns` only leaves out running out of memory.
@@ -96,35 +99,35 @@ spec fn is_past_saving(rift: Rift, evening: Evening) -> Bool {
     }
 }
 
-fn lost_between(now: Evening, later: Evening) -> List<Rift> {
+fn sees_to_the_end(evening: Evening) -> Bool { evening.verses_left() <= verses_looked_at }
+
+// The rifts that are newly lost, apart from those that the prompter can see had no way anyhow.
+fn cost_between(now: Evening, later: Evening) -> List<Rift> {
   proved require not now.is_over() and later.carries_on_from(now)
   claim is_cost(result, now, later)
 
-  Rift.all.filter(it => is_given_up(it, now, later))
+  Rift.all.filter(rift => {
+    if standing_of(rift, now).is_lost() or not standing_of(rift, later).is_lost() { return false }
+
+    // The search comes last, since it can take as long as the one for the way itself.
+    not sees_to_the_end(now) or shortest_way(rift, now) is not none
+  })
 }
 
-// The search comes last, since it can take as long as the one for the way itself.
-fn is_given_up(rift: Rift, now: Evening, later: Evening) -> Bool {
-  proved require not now.is_over() and later.carries_on_from(now)
-
-  standing_of(rift, later).is_lost()
-    and not standing_of(rift, now).is_lost()
-    and not has_no_way(rift, now)
-}
-
-fn has_no_way(rift: Rift, evening: Evening) -> Bool {
+// The cue for this verse, and one for the next if the rift can't be mended sooner.
+fn shortest_way(rift: Rift, evening: Evening) -> (Cue, Cue?)? {
   proved require not evening.is_over() and not evening.is_mended(rift)
-  claim result == is_past_saving(rift, evening)
+  claim (result is none and sees_to_the_end(evening)) == is_past_saving(rift, evening)
 
-  verses_left = verse_count - evening.verses_sung()
-  verses_left <= 2
-    and mending_cue(rift, evening, 3) is none
-    and (verses_left == 1 or mending_pair(rift, evening) is none)
+  if mending_cue(rift, evening, jobs_in_one_verse) is some(only) { return (only, none) }
+  if evening.verses_left() < verses_looked_at { return none }
+  (first, second) = try mending_pair(rift, evening)
+  (first, some(second))
 }
 
 // The two cues with the fewest jobs between them, of those that mend the rift in the second verse.
 fn mending_pair(rift: Rift, evening: Evening) -> (Cue, Cue)? {
-  proved require evening.verses_sung() + 2 <= verse_count
+  proved require evening.verses_left() >= verses_looked_at
   proved require every cue: Cue { not mends(rift, evening, cue) }
   claim if result is some((first, second)) { mends_in_two(rift, evening, first, second) }
   claim every first: Cue {
@@ -136,10 +139,11 @@ fn mending_pair(rift: Rift, evening: Evening) -> (Cue, Cue)? {
     }
   }
 
-  var best: (Cue, Cue)? = none, most_jobs = 6
+  var best: (Cue, Cue)? = none, most_jobs = jobs_in_two_verses
   cues = all_cues()
   for at, first in cues {
-    invariant most_jobs == if best is some((a, b)) { a.job_count() + b.job_count() - 1 } else { 6 }
+    invariant most_jobs
+      == if best is some((a, b)) { a.job_count() + b.job_count() - 1 } else { jobs_in_two_verses }
     invariant every tried in cues[..at] {
       every next: Cue {
         if mends_in_two(rift, evening, tried, next) {
