@@ -12,12 +12,30 @@ pub fn open_muted() -> BrowserTab {
   tab
 }
 
-// Opens a saved evening, in which these verses have been sung.
-pub fn open_after(sung: [Cue]) -> BrowserTab {
+// Loads an evening in which these verses have been sung. Nothing is clicked, so it's quick, but the
+// scrapbook knows nothing of them.
+pub fn open_from_save(sung: [Cue]) -> BrowserTab {
   tab = open_muted()
   tab.store(:local, "evening", `{"cues":[` + sung.map(cue => json.encode(cue)).join(",") + "]}")
   tab.reload()
   tab
+}
+
+// Clicks through these verses as a conductor would, and on to the next verse or the party.
+pub fn open_and_click_through(cues: [Cue]) -> BrowserTab {
+  is_whole_carol = cues.size == 5
+  tab = open_muted()
+  conduct(tab, cues)
+  expect not tab.is_visible("Party")
+  tab.click(if is_whole_carol { "Hold the last chord" } else { "On to verse {cues.size + 1}" })
+  expect tab.is_visible("Party") == is_whole_carol
+  tab
+}
+
+// Sizes the window and stops all motion, so that whatever is measured has come to rest.
+pub fn hold_still_at(tab: BrowserTab, width: Int, height: Int) {
+  tab.set_reduced_motion(true)
+  tab.resize(width, height)
 }
 
 pub fn choose(tab: BrowserTab, cue: Cue) {

@@ -1,7 +1,7 @@
 // Takes the page through any steps that a conductor can, and keeps a plain account of where they
 // should have led, for a test to compare the page with after each one.
 import test_tabs { BrowserTab, css }
-import ./helpers { choose, open_after, pick }
+import ./helpers { choose, open_from_save, pick }
 import ./rules/cue { Cue, Job }
 import ./rules/model { Model, played }
 
@@ -34,7 +34,7 @@ pub fn through(cues: [Cue]) -> List<Step> { cues.flat_map(cue => [Step.give(cue)
 
 // The walk begins from a saved evening, in which the `sung` verses are behind it.
 pub fn check_each(sung: [Cue], steps: [Step], check: fn(BrowserTab, Account)) {
-  tab = open_after(sung)
+  tab = open_from_save(sung)
   var account = Account { sung }
   check(tab, account)
   for step in steps {

@@ -1,4 +1,3 @@
-import ./cue { Job }
 import ./model { Model }
 import ./rehearsals
 
@@ -73,16 +72,7 @@ fn expect_to_match_model(cues: [Cue]) {
 test "any evening agrees with the plain model" (cues: [Cue; 5]) { expect_to_match_model(cues) }
 
 test "so does every evening that's one job away from an eventful one" {
-  for cues in rehearsals.eventful {
+  for cues in rehearsals.eventful + rehearsals.one_job_from_eventful() {
     expect_to_match_model(cues)
-    for verse in 0..verse_count {
-      for job in Job.all {
-        for singer in Singer.all {
-          var strayed = copy cues
-          strayed[verse] = cues[verse].toggled(job, singer)
-          expect_to_match_model(strayed)
-        }
-      }
-    }
   }
 }

@@ -1,5 +1,5 @@
-import ./cue { Cue, Job }
-import ./evening { perform, verse_count }
+import ./cue { Cue }
+import ./evening { perform }
 import ./model { played }
 import ./rehearsals
 
@@ -35,18 +35,10 @@ test "any evening's near misses agree with the plain model" (cues: [Cue; 5]) {
 test "so do those of every evening that's one job away from an eventful one" {
   set_time_limit(120s)
   var seen = Set<Rift>()
-  for cues in rehearsals.eventful {
-    for verse in 0..verse_count {
-      for job in Job.all {
-        for singer in Singer.all {
-          var strayed = copy cues
-          strayed[verse] = cues[verse].toggled(job, singer)
-          found = missed(strayed)
-          expect found == played(strayed).near_misses()
-          for rift in found { seen.add(rift) }
-        }
-      }
-    }
+  for cues in rehearsals.one_job_from_eventful() {
+    found = missed(cues)
+    expect found == played(cues).near_misses()
+    for rift in found { seen.add(rift) }
   }
 
   expect seen.size == 7

@@ -1,6 +1,7 @@
 // Evenings for other tests to play. Cues that are drawn at random seldom get far into a story, and
 // these do.
-import ./cue { Cue }
+import ./cast { Singer }
+import ./cue { Cue, Job }
 import ./evening { verse_count }
 import ./pencil
 import ./rifts { Rift }
@@ -24,12 +25,32 @@ pub const two_proposals: List<Cue> = [
 ]
 
 // Those two, and each pencil note sung on to the last verse.
-pub const eventful: List<List<Cue>> = [seven_mended, two_proposals] + Rift.all.map(sung_out)
+pub const eventful: List<List<Cue>> =
+  [seven_mended, two_proposals] + Rift.all.map(rift => sung_out(pencil.cues_for(rift)))
 
-fn sung_out(rift: Rift) -> List<Cue> {
-  var cues = pencil.cues_for(rift)
+// These verses, and then the rest of the carol with no jobs.
+pub fn sung_out(start: [Cue]) -> List<Cue> {
+  var cues: List<Cue> = start
   cues.grow_by(verse_count - cues.size, Cue {})
   cues
+}
+
+// Each evening that comes of giving, moving or taking back one job in an eventful one.
+pub fn one_job_from_eventful() -> List<List<Cue>> {
+  var evenings = List<List<Cue>>()
+  for cues in eventful {
+    for verse in 0..verse_count {
+      for job in Job.all {
+        for singer in Singer.all {
+          var strayed = copy cues
+          strayed[verse] = cues[verse].toggled(job, singer)
+          evenings.push(strayed)
+        }
+      }
+    }
+  }
+
+  evenings
 }
 
 // Evenings in which the rift's pair come down together, though somebody hasn't had its news.

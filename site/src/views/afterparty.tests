@@ -1,25 +1,16 @@
 import test_tabs { BrowserTab, css, role }
-import ../helpers { conduct, choose, head_of, open_after, open_muted }
+import ../helpers { choose, head_of, open_and_click_through, open_from_save }
 import ../rules/cue { Cue }
 import ../rules/pencil
-import ../rules/rehearsals
+import ../rules/rehearsals { sung_out }
 import ../rules/cast { Singer }
 
 with test_tabs
 
-fn party_after(cues: [Cue]) -> BrowserTab {
-  tab = open_muted()
-  conduct(tab, cues)
-  expect not tab.is_visible("Party")
-  tab.click("Hold the last chord")
-  expect tab.is_visible("Party")
-  tab
-}
-
 // From the left they end on A E A C E B G F E D G C. Seven of those are in C major, and as many in
 // A minor, and both have two roots.
 test "the party is told from where everyone hangs" {
-  tab = party_after(pencil.cues_for(:wedding))
+  tab = open_and_click_through(pencil.cues_for(:wedding))
   expect tab.is_visible(role(:img, "The choir is sounding C major"))
   expect tab.texts(css(".afterparty h2")) == ["The Long Table"]
   expect tab.texts(css(".harmony"))
@@ -45,31 +36,32 @@ test "two verses' jobs can lead to The Goose Chase, The Lantern Walk or The Barn
     (Cue { solo: :cedric }, Cue { solo: :felix }, "The Lantern Walk", "A minor"),
     (Cue { solo: :felix, let_go: :noor }, Cue { fruitcake: :iris }, "The Barn Dance", "G major"),
   )
-  tab = party_after([first, second, Cue {}, Cue {}, Cue {}])
+  tab = open_and_click_through(sung_out([first, second]))
   expect tab.texts(css(".afterparty h2")) == [title]
   expect tab.texts(css(".harmony"))[0].starts_with("7 of the 12 are on {chord},")
 }
 
 test "a singer who is alone in missing the chord is named alone" {
-  tab = party_after([
-    Cue { solo: :felix },
-    Cue { solo: :otto },
-    Cue { fruitcake: :winifred },
-    Cue {},
-    Cue {},
-  ])
+  cues = [Cue { solo: :felix }, Cue { solo: :otto }, Cue { fruitcake: :winifred }]
+  tab = open_and_click_through(sung_out(cues))
   expect tab.texts(css(".harmony"))
     == ["11 of the 12 are on C major, with other suggestions from Noor."]
 }
 
 test "the basses can be left in the rafters, with nothing mended" {
-  tab = party_after([Cue {}, Cue {}, Cue {}, Cue { solo: :otto }, Cue { solo: :barnaby }])
+  tab = open_and_click_through([
+    Cue {},
+    Cue {},
+    Cue {},
+    Cue { solo: :otto },
+    Cue { solo: :barnaby },
+  ])
   expect tab.count(css(".basses")) == 1 and tab.count(css(".epilogue")) == 0
   expect tab.has_text(css(".farewell"), "the grudge that they came with")
 }
 
 test "all twelve can end on the chord" {
-  tab = party_after([
+  tab = open_and_click_through([
     Cue {},
     Cue { solo: :noor, let_go: :kofi },
     Cue { solo: :felix },
@@ -86,7 +78,7 @@ test "all twelve can end on the chord" {
 }
 
 test "another evening puts everyone back" {
-  tab = party_after(pencil.cues_for(:voyage))
+  tab = open_and_click_through(pencil.cues_for(:voyage))
   tab.click("Another evening")
   tab.click("Start again")
   expect tab.texts(css(".tally")) == ["Verse 1 of 5 · 0 mended"]
@@ -94,7 +86,7 @@ test "another evening puts everyone back" {
 }
 
 test "another evening asks first, and the scrapbook keeps the party" {
-  tab = party_after([Cue {}; 5])
+  tab = open_and_click_through([Cue {}; 5])
   told = tab.texts(css(".afterparty"))
   tab.click("Another evening")
   expect tab.is_visible("Start the evening again?")
@@ -111,7 +103,7 @@ test "another evening asks first, and the scrapbook keeps the party" {
 }
 
 test "twelve who come down together get a line each, after the epilogues" {
-  tab = party_after(rehearsals.seven_mended)
+  tab = open_and_click_through(rehearsals.seven_mended)
   nights = tab.texts(css(".night"))
   expect tab.count(css(".huddle")) == 1 and tab.count(css(".night .faces")) == 12
   expect Singer.all.all(singer => nights.count(it => it.starts_with(singer.label)) == 1)
@@ -137,7 +129,7 @@ fn land_together(tab: BrowserTab, one: Str, other: Str) -> Bool {
 }
 
 test "with no jobs at all, The Granny Knot is a near miss, which mends nothing" {
-  tab = party_after([Cue {}; 5])
+  tab = open_and_click_through([Cue {}; 5])
   expect headings(tab) == ["So Nearly", "How They Came Down"]
   expect near_miss_lines(tab) == [knot_line]
   expect tab.texts(css(".tally")) == ["Verse 5 of 5 · 0 mended"]
@@ -150,7 +142,7 @@ test "with no jobs at all, The Granny Knot is a near miss, which mends nothing" 
 }
 
 test "if no pair come down together, there's no heading for near misses" {
-  tab = party_after([Cue { solo: :pip }, Cue {}, Cue {}, Cue {}, Cue {}])
+  tab = open_and_click_through(sung_out([Cue { solo: :pip }]))
   expect headings(tab) == ["How They Came Down"] and near_miss_lines(tab) == []
 }
 
@@ -163,14 +155,14 @@ const three_near_misses: List<Cue> = [
 ]
 
 test "near misses come in the programme's order, and are the same after a reload" {
-  tab = party_after(three_near_misses)
+  tab = open_and_click_through(three_near_misses)
   expect near_miss_lines(tab) == [duet_line, knot_line, marrow_line]
   tab.reload()
   expect near_miss_lines(tab) == [duet_line, knot_line, marrow_line]
 }
 
 test "each near miss has its own pair's faces" {
-  tab = open_after(three_near_misses)
+  tab = open_from_save(three_near_misses)
   expect tab.count(css(".near-miss .figure")) == 6
   for at, pair in [["barnaby", "iris"], ["otto", "winifred"], ["cedric", "gus"]] {
     for side, name in pair {
@@ -190,7 +182,7 @@ const two_of_each: List<Cue> = [
 ]
 
 test "near misses come between the epilogues and the landings, and no rift has both" {
-  tab = party_after(two_of_each)
+  tab = open_and_click_through(two_of_each)
   epilogues = tab.texts(css(".epilogue"))
   expect epilogues.map(it => it.first_bytes(15)) == ["Barnaby and Iri", "Dot's new punch"]
   expect land_together(tab, "Kofi", "Dot")
@@ -202,7 +194,7 @@ test "near misses come between the epilogues and the landings, and no rift has b
 }
 
 test "a near miss goes if the last verse is sung again, and its pair are parted" {
-  tab = party_after(two_of_each)
+  tab = open_and_click_through(two_of_each)
   tab.click("Back a verse")
   choose(tab, Cue { solo: :winifred })
   tab.click("Sing verse 5")
@@ -212,7 +204,7 @@ test "a near miss goes if the last verse is sung again, and its pair are parted"
 }
 
 test "a proposal has no near miss" {
-  tab = party_after([
+  tab = open_and_click_through([
     Cue { solo: :kofi, let_go: :noor },
     Cue { solo: :dot },
     Cue { let_go: :barnaby },
@@ -224,7 +216,7 @@ test "a proposal has no near miss" {
 }
 
 test "the letter and the rota can be near misses, and aren't counted" {
-  tab = party_after([
+  tab = open_and_click_through([
     Cue { fruitcake: :winifred, let_go: :otto },
     Cue { solo: :cedric, fruitcake: :pip, let_go: :gus },
     Cue { solo: :kofi, fruitcake: :gus, let_go: :barnaby },
@@ -236,7 +228,7 @@ test "the letter and the rota can be near misses, and aren't counted" {
 }
 
 test "Maud and Dot don't reach for cold tea that they've never heard of" {
-  tab = party_after([Cue {}, Cue { let_go: :dot }, Cue {}, Cue {}, Cue {}])
+  tab = open_and_click_through(sung_out([Cue {}, Cue { let_go: :dot }]))
   expect land_together(tab, "Maud", "Dot") and not land_together(tab, "Otto", "Winifred")
   expect headings(tab) == ["How They Came Down"] and near_miss_lines(tab) == []
 }
@@ -251,7 +243,7 @@ fn landings_told(tab: BrowserTab) -> List<(Text, Text)> {
 }
 
 test "with no jobs at all, eight landings are in eight places, also after a reload" {
-  tab = party_after([Cue {}; 5])
+  tab = open_and_click_through([Cue {}; 5])
   told = landings_told(tab)
   expect told.map(it => it.0) == [
     "Cedric",
@@ -283,7 +275,7 @@ test "with no jobs at all, eight landings are in eight places, also after a relo
 }
 
 test "twelve who come down alone do so in twelve places, and the first has the ladder" {
-  told = landings_told(party_after([
+  told = landings_told(open_and_click_through([
     Cue { solo: :barnaby, fruitcake: :pip, let_go: :iris },
     Cue { solo: :felix, fruitcake: :cedric, let_go: :otto },
     Cue { solo: :barnaby, fruitcake: :felix, let_go: :noor },
@@ -296,7 +288,7 @@ test "twelve who come down alone do so in twelve places, and the first has the l
 }
 
 test "nobody leaves the snowed-in hall, and Otto's hat is only where the book is left" {
-  tab = party_after([Cue {}; 5])
+  tab = open_and_click_through([Cue {}; 5])
   lines = tab.texts(css(".afterparty p"))
   expect tab.texts(css(".afterparty h2")) == ["The Snowing In"]
   expect lines.filter(it => it.contains("Otto's hat")) == [knot_line]

@@ -1,5 +1,5 @@
 import test_tabs { BrowserTab, css }
-import ../helpers { choose, conduct, open_muted }
+import ../helpers { choose, open_and_click_through, open_muted }
 import ../rules/cue { Cue }
 import ../rules/model { Model, forerunner }
 import ../rules/pencil
@@ -10,13 +10,6 @@ with test_tabs
 
 fn said_of(tab: BrowserTab, rift: Rift) -> Text {
   tab.texts(css("li[data-rift={rift.name}] .standing")).join("")
-}
-
-fn after(cues: [Cue]) -> BrowserTab {
-  tab = open_muted()
-  conduct(tab, cues)
-  tab.click(css("#baton"))
-  tab
 }
 
 test "each rift says what it's waiting for" {
@@ -43,30 +36,31 @@ test "a promised reconciliation isn't counted until it's sung" {
 }
 
 test "a sister who has heard is no longer waited for" {
-  expect said_of(after([Cue { let_go: :cedric }]), :fruitcake).starts_with("Dot must hear")
+  tab = open_and_click_through([Cue { let_go: :cedric }])
+  expect said_of(tab, :fruitcake).starts_with("Dot must hear")
 }
 
 test "once the news has arrived, only the meeting is left" {
-  tab = after(pencil.cues_for(:letter)[..3])
+  tab = open_and_click_through(pencil.cues_for(:letter)[..3])
   expect said_of(tab, :letter) == "The news has arrived. Now bring the two of them together."
 }
 
 test "the conductor is warned in the verse that would spoil Otto's confession" {
-  tab = after([Cue {}; 2])
+  tab = open_and_click_through([Cue {}; 2])
   expect said_of(tab, :knot) == "Careful! If you sing now, Winifred will hear it from Pip."
   choose(tab, Cue { fruitcake: :pip })
   expect said_of(tab, :knot) == "Winifred must hear who tied the goose from Otto himself."
 }
 
 test "gossip spoils Otto's confession, and all that would have followed it" {
-  tab = after([Cue {}; 3])
+  tab = open_and_click_through([Cue {}; 3])
   expect said_of(tab, :knot) == "Too late. Winifred heard it from Pip."
   expect said_of(tab, :letter) == "Not tonight. It needed The Granny Knot."
   expect said_of(tab, :wedding) == "Not tonight. It needed The Lost Letter."
 }
 
 test "nobody is asked to bring a pair together once the carol is over" {
-  tab = after(pencil.cues_for(:letter)[..3] + [Cue {}; 2])
+  tab = open_and_click_through(pencil.cues_for(:letter)[..3] + [Cue {}; 2])
   tab.click("Unfinished business")
   expect said_of(tab, :letter) == "Too late. There aren't enough verses left."
   expect said_of(tab, :duet) == "Too late. There aren't enough verses left."
@@ -74,13 +68,13 @@ test "nobody is asked to bring a pair together once the carol is over" {
 }
 
 test "nor to wait for forerunners that would use up the verses" {
-  tab = after([Cue {}; 3])
+  tab = open_and_click_through([Cue {}; 3])
   expect said_of(tab, :voyage) == "Too late. There aren't enough verses left."
   expect said_of(tab, :punch) == "Not until The Unfinished Duet is mended."
 }
 
 test "one proposal rules out the other" {
-  tab = after(pencil.cues_for(:wedding))
+  tab = open_and_click_through(pencil.cues_for(:wedding))
   tab.click("Unfinished business")
   expect said_of(tab, :voyage) == "Too late. Noor has said yes to Felix."
 }
@@ -96,7 +90,7 @@ test "opening a rift lights up its singers and its news" {
 }
 
 test "the open rift closes once it's mended, but otherwise stays, as does the job in hand" {
-  tab = after([Cue { let_go: :barnaby }])
+  tab = open_and_click_through([Cue { let_go: :barnaby }])
   expect tab.count(css(".summary[aria-expanded=true], .spotlight")) == 0
   expect tab.attribute(css(".take-up[aria-pressed=true]"), "aria-label") == "Let go"
 

@@ -1,17 +1,9 @@
-import test_tabs { BoundingBox, BrowserTab, css }
-import ../helpers { open_after }
+import test_tabs { BoundingBox, css }
+import ../helpers { hold_still_at, open_from_save }
 import ../rules/cue { Cue }
+import ../rules/rehearsals { sung_out }
 
 with test_tabs
-
-fn party_on_screen(width: Int, first_cues: [Cue]) -> BrowserTab {
-  var cues: List<Cue> = first_cues
-  cues.grow_by(5 - cues.size, Cue {})
-  tab = open_after(cues)
-  tab.set_reduced_motion(true)
-  tab.resize(width, 800)
-  tab
-}
 
 // A box leaves out the thickness of the chalk, and this gap allows for it.
 fn are_clear(a: BoundingBox, b: BoundingBox) -> Bool {
@@ -23,7 +15,8 @@ fn are_clear(a: BoundingBox, b: BoundingBox) -> Bool {
 test "an A at the ceiling is clear of the chord's name and the goose's sigh" {
   set_time_limit(120s)
   singer = each(Singer.winifred, :barnaby)
-  tab = party_on_screen(each(1280, 390), [Cue { solo: singer }])
+  tab = open_from_save(sung_out([Cue { solo: singer }]))
+  hold_still_at(tab, each(1280, 390), 800)
   letter = tab.bounding_box(css("[data-note='{singer.name} A'] .strokes"))
   expect are_clear(letter, tab.bounding_box(css(".chord-name .strokes")))
   expect are_clear(letter, tab.bounding_box(css(".goose .strokes")))
@@ -33,9 +26,9 @@ test "an A at the ceiling is clear of the chord's name and the goose's sigh" {
 test "from floor to ceiling, in any column, each letter is clear of all other lettering" {
   set_time_limit(120s)
   singer = each(Singer.all)
-  tab = party_on_screen(1280, each([Cue { solo: singer }; 5], [Cue { fruitcake: singer }; 5]))
+  tab = open_from_save(each([Cue { solo: singer }; 5], [Cue { fruitcake: singer }; 5]))
   for width in [1280, 390] {
-    tab.resize(width, 800)
+    hold_still_at(tab, width, 800)
     lettering = tab.bounding_boxes(css(".slate .strokes"))
     letters = tab.bounding_boxes(css(".letter .strokes"))
     expect letters.size == 12 and lettering.size == 26

@@ -1,5 +1,5 @@
 import test_tabs { css, role }
-import ../helpers { choose, conduct, head_of, open_after, open_muted, pick }
+import ../helpers { choose, conduct, head_of, open_from_save, open_muted, pick }
 import ../rules/cue { Cue }
 
 with test_tabs
@@ -69,7 +69,7 @@ test "a double click on the baton is one beat" {
 
 test "pressing the baton over and over doesn't get past the question at the party" {
   key = each("enter", "space")
-  tab = open_after([Cue {}; 5])
+  tab = open_from_save([Cue {}; 5])
   tab.focus(css("#baton"))
   for _ in 0..4 { tab.press(key) }
   expect tab.texts(css(".tally")) == ["Verse 5 of 5 · 0 mended"]

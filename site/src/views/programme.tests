@@ -1,6 +1,6 @@
 // What's in sight as the evening goes on, with no scrolling by the conductor.
 import test_tabs { BrowserTab, css, open_blank_tab }
-import ../helpers { choose, conduct, open_after, open_muted }
+import ../helpers { choose, conduct, hold_still_at, open_from_save, open_muted }
 import ../rules/cue { Cue }
 import ../rules/rehearsals
 
@@ -9,13 +9,6 @@ with test_tabs
 const scene_opening = ".chapter:first-child .scene:first-of-type :is(h3, h3 + p)"
 const party_opening = ".afterparty :is(h2, .harmony, .harmony + p)"
 const slate_and_jobs = ".slate, .take-up"
-
-fn open_sized(width: Int, height: Int) -> BrowserTab {
-  tab = open_muted()
-  tab.set_reduced_motion(true)
-  tab.resize(width, height)
-  tab
-}
 
 // A page is scrolled by whole pixels, so a box may be out by part of one.
 fn is_in_sight(tab: BrowserTab, selector: Str, height: Int) -> Bool {
@@ -26,7 +19,8 @@ fn top_of_slate(tab: BrowserTab) -> F64 { tab.bounding_box(css(".slate")).y }
 
 test "a phone is taken to the scene, back to the slate, and on to the party" {
   set_time_limit(120s)
-  tab = open_sized(390, 800)
+  tab = open_muted()
+  hold_still_at(tab, 390, 800)
   conduct(tab, [Cue { let_go: :barnaby }])
   expect tab.texts(css(scene_opening))[0] == "The Unfinished Duet"
   expect is_in_sight(tab, scene_opening, 800)
@@ -40,7 +34,8 @@ test "a phone is taken to the scene, back to the slate, and on to the party" {
 
 test "on a laptop, the same presses never move the slate" {
   set_time_limit(120s)
-  tab = open_sized(1280, 800)
+  tab = open_muted()
+  hold_still_at(tab, 1280, 800)
   top = top_of_slate(tab)
   conduct(tab, [Cue { let_go: :barnaby }])
   for _ in 0..9 {
@@ -53,7 +48,7 @@ test "on a laptop, the same presses never move the slate" {
 
 test "a phone that comes back after the last verse is shown the party" {
   set_time_limit(120s)
-  open_after([Cue {}; 5]).close()
+  open_from_save([Cue {}; 5]).close()
   tab = open_blank_tab()
   tab.resize(390, 800)
   tab.visit("/")
@@ -65,7 +60,8 @@ const screens = [(360, 640), (390, 800), (844, 390), (820, 1400), (1000, 700), (
 test "on any screen, each press shows what it leads to, and moves nothing that it needn't" {
   set_time_limit(120s)
   (width, height) = each(screens)
-  tab = open_sized(width, height)
+  tab = open_muted()
+  hold_still_at(tab, width, height)
   for cue in each(rehearsals.seven_mended, rehearsals.two_proposals) {
     choose(tab, cue)
     expect_beat_to_show(tab, scene_opening, height)

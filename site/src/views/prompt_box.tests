@@ -1,5 +1,5 @@
 import test_tabs { BrowserTab, css, role }
-import ../helpers { choose, head_of, open_after, open_muted }
+import ../helpers { choose, head_of, open_from_save, open_muted }
 import ../rules/rehearsals { good_start }
 
 with test_tabs
@@ -47,7 +47,7 @@ test "a way ignores the unsung jobs, and replaces them when it's chalked in" {
 }
 
 test "a way names its cost, and each rift keeps its own answer" {
-  tab = open_after(good_start[..3])
+  tab = open_from_save(good_start[..3])
   letter: List<Text> = ["Verse 4: Let Pip go."]
   expect ask(tab, :letter) == letter
   open_rift(tab, :wedding)
@@ -64,13 +64,13 @@ test "a way names its cost, and each rift keeps its own answer" {
 }
 
 test "a way doesn't cost a rift for which there's no way" {
-  tab = open_after([Cue {}; 4])
+  tab = open_from_save([Cue {}; 4])
   for rift in [Rift.marrow, :fruitcake] { expect ask(tab, rift) == ["There's no way from here."] }
   expect ask(tab, :duet) == ["Verse 5: Let Barnaby go."]
 
-  expect ask(open_after([Cue {}, Cue {}, Cue { fruitcake: :winifred }, Cue {}]), :knot)
+  expect ask(open_from_save([Cue {}, Cue {}, Cue { fruitcake: :winifred }, Cue {}]), :knot)
     == ["Verse 5: Let Otto go.", "That costs The Unfinished Duet."]
-  expect ask(open_after([Cue {}, Cue { let_go: :dot }, Cue {}]), :fruitcake) == [
+  expect ask(open_from_save([Cue {}, Cue { let_go: :dot }, Cue {}]), :fruitcake) == [
     "Verse 4: Let Maud go.",
     "Verse 5: Let Maud go.",
     "That costs The Unfinished Duet and The Marrow Affair.",
@@ -78,12 +78,12 @@ test "a way doesn't cost a rift for which there's no way" {
 }
 
 test "with three or more verses left, a way costs every rift that it would lose" {
-  expect ask(open_after([Cue { let_go: :cedric }]), :marrow).last()
+  expect ask(open_from_save([Cue { let_go: :cedric }]), :marrow).last()
     == "That costs The Granny Knot, The Lost Letter, Special Delivery and The Puffin Boat."
 }
 
 test "a rift that's waiting on its forerunner can be asked about" {
-  expect ask(open_after([Cue { let_go: :barnaby }, Cue {}]), :voyage) == [
+  expect ask(open_from_save([Cue { let_go: :barnaby }, Cue {}]), :voyage) == [
     "Verse 3: Solo for Kofi. Cake to Otto. Let Noor go.",
     "Verse 4: Let Kofi go.",
     "That costs The Granny Knot, The Lost Letter, The Flower Rota and Special Delivery.",
@@ -91,9 +91,9 @@ test "a rift that's waiting on its forerunner can be asked about" {
 }
 
 test "with no way, the prompter says whether it has looked to the end" {
-  expect ask(open_after([Cue {}]), :fruitcake) == ["Not in the next two verses."]
+  expect ask(open_from_save([Cue {}]), :fruitcake) == ["Not in the next two verses."]
 
-  tab = open_after([Cue {}; 3])
+  tab = open_from_save([Cue {}; 3])
   expect ask(tab, :fruitcake) == ["There's no way from here."] and not tab.is_visible("Chalk it in")
   expect tab.has_text(css("li[data-rift=fruitcake] .standing"), "Maud and Dot must hear")
   tab.click("Back a verse")
@@ -106,7 +106,7 @@ test "with no way, the prompter says whether it has looked to the end" {
 }
 
 test "an answer stays while jobs change, even once they would mend the rift" {
-  tab = open_after([Cue {}; 4])
+  tab = open_from_save([Cue {}; 4])
   way: List<Text> = ["Verse 5: Let Barnaby go."]
   expect ask(tab, :duet) == way
   tab.click("Chalk it in")
@@ -117,7 +117,7 @@ test "an answer stays while jobs change, even once they would mend the rift" {
 }
 
 test "an answer goes with a reload, or a fresh start" {
-  tab = open_after([Cue {}])
+  tab = open_from_save([Cue {}])
   way = ask(tab, :duet)
   tab.reload()
   expect way != [] and answer(tab) == []
@@ -131,15 +131,15 @@ test "an answer goes with a reload, or a fresh start" {
 }
 
 test "no prompter is offered for a rift that's mended or lost" {
-  expect not is_offered(open_after([Cue { let_go: :barnaby }]), :duet)
-  expect not is_offered(open_after([Cue {}; 3]), :knot)
+  expect not is_offered(open_from_save([Cue { let_go: :barnaby }]), :duet)
+  expect not is_offered(open_from_save([Cue {}; 3]), :knot)
 
   // Here the unsung verse would spoil it, but hasn't yet.
-  expect is_offered(open_after([Cue {}; 2]), :knot)
+  expect is_offered(open_from_save([Cue {}; 2]), :knot)
 }
 
 test "nor during a verse, or at the party" {
-  tab = open_after([Cue {}; 4])
+  tab = open_from_save([Cue {}; 4])
   expect ask(tab, :duet) != []
   for _ in 0..2 {
     tab.click(css("#baton"))
@@ -177,7 +177,7 @@ fn marked(tab: BrowserTab) -> List<Chord> {
 }
 
 test "a chord that no jobs end on has nothing to chalk in" {
-  tab = open_after([Cue {}; 4])
+  tab = open_from_save([Cue {}; 4])
   expect answer(tab) == []
   choose(tab, Cue { solo: :pip })
   expect ask_for(tab, "E minor")
@@ -188,7 +188,7 @@ test "a chord that no jobs end on has nothing to chalk in" {
 }
 
 test "asking for chords pastes nothing in, and singing one takes its mark away" {
-  tab = open_after(good_start)
+  tab = open_from_save(good_start)
   before = saved(tab)
   seven = "The evening will end with 7 mended."
   expect ask_for(tab, "A minor") == ["Verse 5: Let Barnaby go.", seven]
@@ -215,7 +215,7 @@ test "asking for chords pastes nothing in, and singing one takes its mark away" 
 }
 
 test "a chord's answer stays while jobs change, and goes with the verse" {
-  tab = open_after(good_start)
+  tab = open_from_save(good_start)
   way = ask_for(tab, "A minor")
   choose(tab, Cue { solo: :dot })
   expect answer(tab) == way
@@ -228,7 +228,7 @@ test "a chord's answer stays while jobs change, and goes with the verse" {
 }
 
 test "the keyboard reaches every chord, and then the way" {
-  tab = open_after(good_start)
+  tab = open_from_save(good_start)
   tab.focus(role(:button, "C major"))
   for it in Chord.all[1..] { hold_on_next(tab, it.label, "enter") }
   tab.press("shift+tab")
@@ -240,7 +240,7 @@ test "the keyboard reaches every chord, and then the way" {
 
 test "both kinds of answer fit a phone, and can be tapped" {
   set_time_limit(120s)
-  tab = open_after([Cue {}; 4])
+  tab = open_from_save([Cue {}; 4])
   tab.resize(390, 800)
   tab.tap("Ask the prompter")
   tab.tap(role(:button, "E minor"))
@@ -252,7 +252,7 @@ test "both kinds of answer fit a phone, and can be tapped" {
 
 // Searches for slow questions ended at these two, so they're the ones to give to `stet profile`.
 test "the slowest cost that's known names just the one rift that has a way" {
-  tab = open_after([
+  tab = open_from_save([
     Cue { solo: :iris, fruitcake: :felix, let_go: :winifred },
     Cue { solo: :otto, fruitcake: :kofi, let_go: :iris },
     Cue { solo: :pip, fruitcake: :noor, let_go: :otto },
@@ -261,7 +261,7 @@ test "the slowest cost that's known names just the one rift that has a way" {
 }
 
 test "the slowest way that's known, chalked in and sung, mends its rift at the cost that was named" {
-  tab = open_after([
+  tab = open_from_save([
     Cue { solo: :pip, fruitcake: :dot, let_go: :otto },
     Cue { solo: :otto, fruitcake: :dot, let_go: :iris },
   ])

@@ -1,5 +1,5 @@
 import test_tabs { BoundingBox, BrowserTab, css }
-import ../helpers { choose, conduct, head_of, open_muted, place_of }
+import ../helpers { choose, conduct, head_of, hold_still_at, open_muted, place_of }
 import ../rules/cue { Cue }
 import ../rules/news { News }
 import ../rules/rehearsals
@@ -193,8 +193,7 @@ test "no head in the audience crosses Felix's name at the floor, or would cross 
   set_time_limit(120s)
   (width, height) = each((390, 800), (1280, 800))
   tab = open_muted()
-  tab.set_reduced_motion(true)
-  tab.resize(width, height)
+  hold_still_at(tab, width, height)
   choose(tab, Cue { fruitcake: :felix })
   floor = 550
   expect head_of(tab, :felix).1 == floor
