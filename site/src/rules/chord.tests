@@ -13,7 +13,7 @@ test "the choir starts on E minor" {
   expect Singer.all.map(it => letter_of(it.first_pitch)).join("") == "FEADEGDFEEGF"
 }
 
-test "each of the other chords can be reached" {
+test "each chord besides the opening E minor can be reached" {
   expect ending(Cue { fruitcake: :gus }) == :c_major
   expect ending(Cue { solo: :kofi }) == :d_minor
   expect ending(Cue { solo: :dot, fruitcake: :kofi }) == :f_major

@@ -71,7 +71,7 @@ fn expect_to_match_model(cues: [Cue]) {
 
 test "any evening agrees with the plain model" (cues: [Cue; 5]) { expect_to_match_model(cues) }
 
-test "so does every evening that's one job away from an eventful one" {
+test "every evening within one job of an eventful one agrees with the plain model" {
   for cues in rehearsals.eventful + rehearsals.one_job_from_eventful() {
     expect_to_match_model(cues)
   }

@@ -12,12 +12,12 @@ test "Otto and Winifred share a landing, out of earshot, and gossip has told her
   expect near_misses(evening) == [:knot]
 }
 
-test "Barnaby needs no news, and Iris needn't have had his" {
+test "Barnaby's near miss needs no news, and Iris needn't have had his" {
   cues = [Cue {}, Cue {}, Cue {}, Cue { solo: :noor }, Cue {}]
   expect not perform(cues).knows(:iris, :sorry) and missed(cues).has(:duet)
 }
 
-test "nobody else has a near miss before the news has reached them" {
+test "nobody but Barnaby has a near miss before the news has reached them" {
   (rift, cues) = each(rehearsals.unheard)
   expect played(cues).land_together(rift) and not played(cues).mended.has(rift)
   expect not missed(cues).has(rift)
@@ -32,7 +32,7 @@ test "any evening's near misses agree with the plain model" (cues: [Cue; 5]) {
   expect missed(cues) == played(cues).near_misses()
 }
 
-test "so do those of every evening that's one job away from an eventful one" {
+test "near misses agree with the plain model, one job away from any eventful evening" {
   set_time_limit(120s)
   var seen = Set<Rift>()
   for cues in rehearsals.one_job_from_eventful() {

@@ -46,7 +46,7 @@ test "a rift that's lost already is no part of the cost" {
     and way.cost == [:punch, :voyage]
 }
 
-test "nor is one that has no way" {
+test "a rift that has no way is no part of the cost" {
   :way(way) = asked(:duet, [Cue {}; 4]) else panic("there's no way")
   expect [Singer.barnaby, :noor, :felix].any(it => way.first == Cue { let_go: it })
   expect way.second is none and way.cost == []

@@ -67,7 +67,7 @@ test "nobody is asked to bring a pair together once the carol is over" {
   expect said_of(tab, :punch) == "Not tonight. It needed The Unfinished Duet."
 }
 
-test "nor to wait for forerunners that would use up the verses" {
+test "nobody is asked to wait for forerunners that would use up the verses" {
   tab = open_and_click_through([Cue {}; 3])
   expect said_of(tab, :voyage) == "Too late. There aren't enough verses left."
   expect said_of(tab, :punch) == "Not until The Unfinished Duet is mended."
@@ -106,7 +106,7 @@ test "every rift's line is right all through an eventful evening" {
   walk.check_each([], walk.through(each(rehearsals.eventful)), expect_true_programme)
 }
 
-test "and wherever the conductor wanders from one" (
+test "every rift's line is right wherever the conductor wanders from an eventful evening" (
   which: u8,
   sung: VersesSung,
   next: Cue,

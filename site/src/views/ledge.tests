@@ -28,7 +28,7 @@ test "a job can be moved, swapped for another, or taken back" {
   expect head_of(tab, :dot) == (950, 390)
 }
 
-test "the keyboard picks a singer too" {
+test "Enter and Space each pick the singer who has the focus" {
   tab = open_muted()
   tab.press_in(role(:button, "Kofi"), "enter")
   expect head_of(tab, :kofi) == (790, 350)

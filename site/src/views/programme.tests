@@ -32,7 +32,7 @@ test "a phone is taken to the scene, back to the slate, and on to the party" {
   expect is_in_sight(tab, party_opening, 800)
 }
 
-test "on a laptop, the same presses never move the slate" {
+test "on a laptop, no press of the baton up to the party moves the slate" {
   set_time_limit(120s)
   tab = open_muted()
   hold_still_at(tab, 1280, 800)

@@ -138,7 +138,7 @@ test "no prompter is offered for a rift that's mended or lost" {
   expect is_offered(open_from_save([Cue {}; 2]), :knot)
 }
 
-test "nor during a verse, or at the party" {
+test "no prompter is offered during a verse, or at the party" {
   tab = open_from_save([Cue {}; 4])
   expect ask(tab, :duet) != []
   for _ in 0..2 {

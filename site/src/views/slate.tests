@@ -28,12 +28,16 @@ test "a dotted line joins just the heads that are drawn within the circle's radi
   expect_lines_to_join_near_heads(tab, radius)
 }
 
-test "so it does in every verse, at the party, and all the way back" {
+test "the slate matches the plain model in every verse, at the party, and all the way back" {
   steps = walk.through(rehearsals.seven_mended) + [Step.reload] + [Step.go_back; 5]
   walk.check_each([], steps, expect_true_slate)
 }
 
-test "so it does wherever the conductor wanders" (cues: [Cue; 5], sung: VersesSung, steps: Steps) {
+test "the slate matches the plain model wherever the conductor wanders" (
+  cues: [Cue; 5],
+  sung: VersesSung,
+  steps: Steps,
+) {
   set_time_limit(120s)
   walk.check_each(cues[..sung], steps, expect_true_slate)
 }
