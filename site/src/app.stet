@@ -8,8 +8,18 @@ import ./views/masthead { Masthead }
 import ./views/programme { Programme }
 import ./views/slate { Slate }
 
-// Starting again always asks first, whichever control does it.
+// Starting again always asks first, whichever control does it. Only in this file can a claim cover
+// the whole page.
 claim before concert.start_over() { dialog.confirm returned true }
+
+action ask_to_start_over() {
+  skip if running
+
+  if await dialog.confirm("Start the evening again?", accept: "Start again") {
+    concert.start_over()
+    Window.scroll("html", 0, 0)
+  }
+}
 
 const job_keys: List<shortcuts.Command<Job>> =
   Job.all.map(job => shortcuts.Command { id: job, label: ledge.title(job), keys: "{Int(job) + 1}" })
@@ -21,9 +31,10 @@ view Page() {
     class="hall dark"
     on.keydown={if @keys.press(event, job_keys) is some(job) { concert.take_up(job) }}
   >
-    <Masthead/>
+    <Masthead on.start_over={ask_to_start_over()}/>
+    <dialog.ConfirmDialog/>
     <main>
-      <div class="stage" id="stage"><Slate/><Ledge/></div>
+      <div class="stage" id="stage"><Slate/><Ledge on.start_over={ask_to_start_over()}/></div>
       <Programme/>
     </main>
   </div>

@@ -1,6 +1,7 @@
 import test_tabs { css, open_tab }
-import ./helpers { choose, conduct, head_of, open_muted }
+import ./helpers { choose, conduct, head_of, open_and_click_through, open_from_save, open_muted }
 import ./rules/cue { Cue }
+import ./rules/pencil
 
 with test_tabs
 
@@ -24,7 +25,7 @@ test "going back unsings a verse, and leaves its cue to be changed" {
   expect tab.is_visible("Sing verse 1")
 }
 
-test "starting again asks first" {
+test "starting from the top asks first, and then puts everyone back" {
   tab = open_muted()
   conduct(tab, [Cue { let_go: :barnaby }])
   tab.click("From the top")
@@ -35,6 +36,39 @@ test "starting again asks first" {
   expect head_of(tab, :barnaby) == (230, 190)
   tab.reload()
   expect tab.texts(css(".tally")) == ["Verse 1 of 5 · 0 mended"]
+}
+
+test "another evening asks first, and then puts everyone back, but the scrapbook keeps the party" {
+  evenings: List<(List<Cue>, List<Text>)> = [
+    ([Cue {}; 5], ["The Snowing In"]),
+    (
+      pencil.cues_for(:voyage),
+      ["The Unfinished Duet", "A Remark About Punch", "The Puffin Boat", "The Power Cut"],
+    ),
+  ]
+  (cues, found) = each(evenings)
+  tab = open_and_click_through(cues)
+  told = tab.texts(css(".afterparty"))
+  tab.click("Another evening")
+  expect tab.is_visible("Start the evening again?")
+  tab.click("Cancel")
+  if each(false, true) { tab.reload() }
+  expect told.size == 1 and tab.texts(css(".afterparty")) == told
+
+  tab.click("Another evening")
+  tab.click("Start again")
+  expect tab.texts(css(".tally")) == ["Verse 1 of 5 · 0 mended"]
+  expect head_of(tab, :barnaby) == (230, 190) and tab.count(css(".tie")) == 3
+  tab.click("Scrapbook")
+  expect tab.texts(css(".found b")) == found
+}
+
+test "pressing the baton over and over doesn't get past the question at the party" {
+  key = each("enter", "space")
+  tab = open_from_save([Cue {}; 5])
+  tab.focus(css("#baton"))
+  for _ in 0..4 { tab.press(key) }
+  expect tab.texts(css(".tally")) == ["Verse 5 of 5 · 0 mended"]
 }
 
 test "an evening carries on after a reload" {

@@ -1,5 +1,5 @@
 import test_tabs { BrowserTab, css, role }
-import ../helpers { choose, head_of, open_and_click_through, open_from_save }
+import ../helpers { choose, open_and_click_through, open_from_save }
 import ../rules/cue { Cue }
 import ../rules/pencil
 import ../rules/rehearsals { sung_out }
@@ -75,31 +75,6 @@ test "all twelve can end on the chord" {
   for y in [550, 470, 390, 270, 190, 110] {
     expect tab.count(css(".chord-note[d='M116 {y}H1064']")) == 1
   }
-}
-
-test "another evening puts everyone back" {
-  tab = open_and_click_through(pencil.cues_for(:voyage))
-  tab.click("Another evening")
-  tab.click("Start again")
-  expect tab.texts(css(".tally")) == ["Verse 1 of 5 · 0 mended"]
-  expect head_of(tab, :barnaby) == (230, 190) and tab.count(css(".tie")) == 3
-}
-
-test "another evening asks first, and the scrapbook keeps the party" {
-  tab = open_and_click_through([Cue {}; 5])
-  told = tab.texts(css(".afterparty"))
-  tab.click("Another evening")
-  expect tab.is_visible("Start the evening again?")
-  tab.click("Cancel")
-  expect told.size == 1 and tab.texts(css(".afterparty")) == told
-  tab.reload()
-  expect tab.texts(css(".afterparty")) == told
-
-  tab.click("Another evening")
-  tab.click("Start again")
-  expect tab.texts(css(".tally")) == ["Verse 1 of 5 · 0 mended"]
-  tab.click("Scrapbook")
-  expect tab.texts(css(".found b")) == ["The Snowing In"]
 }
 
 test "twelve who come down together get a line each, after the epilogues" {

@@ -6,7 +6,6 @@ import ../rules/cue { Job }
 import ../rules/evening { draught_in }
 import ../story/carol
 import ./help
-import ./masthead
 
 pub table title(job: Job) -> Str {
   :solo      => "Solo"
@@ -22,7 +21,7 @@ fn effect(job: Job, verse: Int) -> Str {
   }
 }
 
-pub view Ledge() {
+pub view Ledge(on.start_over) {
   <div class="ledge">
     if concert.tonight.verses_sung() == 0 { <p class="first-tip narrow-only"><help.FirstTip/></p> }
     match concert.stage {
@@ -30,7 +29,7 @@ pub view Ledge() {
       :listening => <Lyrics lines={carol.verses[concert.verse]}/>
       :party => <Lyrics lines={carol.amen}/>
     }
-    <Baton/>
+    <Baton on.start_over={on.start_over()}/>
   </div>
 }
 
@@ -81,7 +80,7 @@ view Lyrics(lines: (Text, Text)) {
 }
 
 // One button both sings and goes on, so it keeps the focus all evening.
-view Baton() {
+view Baton(on.start_over) {
   fn beat(event: PointerEvent) {
     // The second half of a double click would skip a verse's story, or sing the next one unplanned.
     if event.click_count > 1 { return }
@@ -91,7 +90,7 @@ view Baton() {
         concert.go_on()
         if concert.stage == :choosing { Window.scroll_into_view("stage") }
       }
-      :party => masthead.ask_to_start_over()
+      :party => on.start_over()
     }
   }
 

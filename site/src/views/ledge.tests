@@ -1,5 +1,5 @@
 import test_tabs { css, role }
-import ../helpers { choose, conduct, head_of, open_from_save, open_muted, pick }
+import ../helpers { choose, conduct, head_of, open_muted, pick }
 import ../rules/cue { Cue }
 
 with test_tabs
@@ -65,12 +65,4 @@ test "a double click on the baton is one beat" {
   expect tab.texts(css("#baton")) == ["On to verse 2"]
   tab.double_click(css("#baton"))
   expect tab.texts(css("#baton")) == ["Sing verse 2"]
-}
-
-test "pressing the baton over and over doesn't get past the question at the party" {
-  key = each("enter", "space")
-  tab = open_from_save([Cue {}; 5])
-  tab.focus(css("#baton"))
-  for _ in 0..4 { tab.press(key) }
-  expect tab.texts(css(".tally")) == ["Verse 5 of 5 · 0 mended"]
 }

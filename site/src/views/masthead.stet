@@ -1,6 +1,5 @@
 // The title, and the buttons that aren't part of conducting a verse.
 import icons { Icon }
-import widgets/dialog
 import ../chalk/lettering { Squeaky }
 import ../concert
 import ../music/voices
@@ -9,7 +8,7 @@ import ./album { Album }
 import ./booklet { Booklet }
 import ./help
 
-pub view Masthead() {
+pub view Masthead(on.start_over) {
   var shows_rules = false
   var shows_scrapbook = false
   live is_at_start = concert.tonight.verses_sung() == 0
@@ -29,7 +28,7 @@ pub view Masthead() {
         icon={icons.rotate_ccw}
         label="From the top"
         disabled={@is_at_start}
-        on.click={ask_to_start_over()}
+        on.click={on.start_over()}
       />
       <Tool
         icon={if voices.is_muted { icons.volume_x } else { icons.volume_2 }}
@@ -46,18 +45,8 @@ pub view Masthead() {
       <Album memories={scrapbook.memories}/>
     </Booklet>
   }
-  <dialog.ConfirmDialog/>
 }
 
 view Tool(icon: icons.Drawing, label: Str, ...button) {
   <button class="ghost small" ...><Icon name={icon}/>{label}</button>
-}
-
-pub action ask_to_start_over() {
-  skip if running
-
-  if await dialog.confirm("Start the evening again?", accept: "Start again") {
-    concert.start_over()
-    Window.scroll("html", 0, 0)
-  }
 }
