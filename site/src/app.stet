@@ -6,6 +6,7 @@ import ./rules/cue { Job }
 import ./views/ledge { Ledge }
 import ./views/masthead { Masthead }
 import ./views/programme { Programme }
+import ./views/sight
 import ./views/slate { Slate }
 
 // Starting again always asks first, whichever control does it. Only in this file can a claim cover
@@ -17,7 +18,7 @@ action ask_to_start_over() {
 
   if await dialog.confirm("Start the evening again?", accept: "Start again") {
     concert.start_over()
-    Window.scroll("html", 0, 0)
+    sight.after_starting_over()
   }
 }
 
@@ -34,7 +35,10 @@ view Page() {
     <Masthead on.start_over={ask_to_start_over()}/>
     <dialog.ConfirmDialog/>
     <main>
-      <div class="stage" id="stage"><Slate/><Ledge on.start_over={ask_to_start_over()}/></div>
+      <div class="stage" id={sight.id_of(:slate_and_jobs)}>
+        <Slate/>
+        <Ledge on.start_over={ask_to_start_over()}/>
+      </div>
       <Programme/>
     </main>
   </div>

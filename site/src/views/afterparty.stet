@@ -7,6 +7,7 @@ import ../rules/formation { Formation }
 import ../rules/landing { Landing, landings }
 import ../rules/near_miss { near_misses }
 import ../story/party
+import ./sight
 
 pub view Afterparty(evening: Evening) {
   live formation = evening.formation()
@@ -14,7 +15,7 @@ pub view Afterparty(evening: Evening) {
   live misses = near_misses(evening)
 
   <article class="afterparty">
-    <div id="opening-party">
+    <div id={sight.id_of(:party_opening)}>
       <h2><Squeaky text={party.title(@last_chord)} rise={3.0}/></h2>
       <p class="harmony">{party.harmony(@last_chord, @formation)}</p>
       <p>{party.opening(@last_chord)}</p>

@@ -11,6 +11,7 @@ import ../story/people { listed }
 import ../story/quarrels
 import ../story/scenes
 import ../story/tidings
+import ./sight
 
 pub view Chronicle(evening: Evening) {
   for verse in reverse 0..evening.verses_sung() { <Chapter evening={evening} verse={verse}/> }
@@ -44,7 +45,7 @@ view Scene(rift: Rift) {
 
   <div class="scene">
     <div class="vignette"><Faces singers={[rift.other, rift.hearer]}/></div>
-    <div id="opening-{rift.name}">
+    <div id={sight.id_of(:scene_opening(rift))}>
       <h3><Squeaky text={quarrels.title(rift)} rise={2.0}/></h3>
       <p>{paragraphs[0]}</p>
     </div>

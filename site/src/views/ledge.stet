@@ -6,6 +6,7 @@ import ../rules/cue { Job }
 import ../rules/evening { draught_in }
 import ../story/carol
 import ./help
+import ./sight
 
 pub table title(job: Job) -> Str {
   :solo      => "Solo"
@@ -79,31 +80,40 @@ view Lyrics(lines: (Text, Text)) {
   </p>
 }
 
+// What the next press of the baton will do.
+type Beat = sing | next_verse | last_chord | another_evening
+
 // One button both sings and goes on, so it keeps the focus all evening.
 view Baton(on.start_over) {
-  fn beat(event: PointerEvent) {
+  live beat: Beat = match concert.stage {
+    :choosing => :sing
+    :listening => if concert.tonight.is_over() { :last_chord } else { :next_verse }
+    :party => :another_evening
+  }
+
+  fn press(event: PointerEvent) {
     // The second half of a double click would skip a verse's story, or sing the next one unplanned.
     if event.click_count > 1 { return }
-    match concert.stage {
-      :choosing => concert.sing()
-      :listening => {
+    match @beat {
+      :sing => concert.sing()
+      :next_verse => {
         concert.go_on()
-        if concert.stage == :choosing { Window.scroll_into_view("stage") }
+        sight.after_going_on_to_a_verse()
       }
-      :party => on.start_over()
+      :last_chord => concert.go_on()
+      :another_evening => on.start_over()
     }
   }
 
-  <button class="baton" id="baton" on.click={beat(event)}>
-    if concert.stage == :choosing {
-      <Icon name={icons.music}/>
-      "Sing verse {concert.verse + 1}"
-    } else if concert.stage == :party {
-      "Another evening"
-    } else if concert.tonight.is_over() {
-      "Hold the last chord"
-    } else {
-      "On to verse {concert.verse + 2}"
+  <button class="baton" id="baton" on.click={press(event)}>
+    match @beat {
+      :sing => {
+        <Icon name={icons.music}/>
+        "Sing verse {concert.verse + 1}"
+      }
+      :next_verse => "On to verse {concert.verse + 2}"
+      :last_chord => "Hold the last chord"
+      :another_evening => "Another evening"
     }
   </button>
 }

@@ -5,6 +5,7 @@ import ../rules/evening { verse_count }
 import ./afterparty { Afterparty }
 import ./business { Business }
 import ./chronicle { Chronicle }
+import ./sight
 
 table Leaf | label: Str {
   business | "Unfinished business"
@@ -31,14 +32,7 @@ pub view Programme() {
 view Leaves(stage: Stage) {
   var leaf = leaf_for(stage)
 
-  // On a small screen, a scene or the party would otherwise begin out of sight.
-  task show_opening {
-    if stage == :party {
-      Window.scroll_into_view("opening-party")
-    } else if stage == :listening and concert.tonight.mended_in(concert.verse) is [rift, ..] {
-      Window.scroll_into_view("opening-{rift.name}")
-    }
-  }
+  task show_opening { sight.after_turning_to(stage) }
 
   <tabs.Tabs
     id="leaves"
