@@ -12,58 +12,61 @@ table tier_at(pitch: Int) -> Int {
   else   => 5
 }
 
-// Each tier's places are filled in this order.
-pub table Place | tier: Int | words: Str {
-  laps          | 0         | "in the front row's laps"
-  wellingtons   | 0         | "among the wet wellingtons"
-  lost_property | 0         | "in the lost property box"
-  doormat       | 0         | "on the doormat, across the WELCOME"
-  mince_pies    | 1         | "beside the mince pies"
-  manger        | 1         | "in the manger"
-  radiator      | 1         | "astride the radiator, briefly"
-  trolley       | 1         | "on the sherry trolley, which sets off"
-  bran_tub      | 1         | "in the bran tub"
-  piano         | 2         | "on the piano"
-  horse         | 2         | "on the back half of the pantomime horse"
-  tombola       | 2         | "on the tombola, which is still turning"
-  lectern       | 2         | "across the lectern"
-  wendy_house   | 2         | "in the Wendy house, by the chimney"
-  tree          | 3         | "in the Christmas tree"
-  cupboard      | 3         | "on top of the hymn book cupboard"
-  net           | 3         | "in the badminton net"
-  banner        | 3         | "behind the Brownies' banner"
-  pike          | 3         | "by way of the stuffed pike"
-  paper_chains  | 4         | "through the paper chains"
-  mistletoe     | 4         | "with most of the mistletoe"
-  glitter_ball  | 4         | "round and round the glitter ball"
-  beanstalk     | 4         | "by last year's beanstalk"
-  hoop          | 4         | "through the basketball hoop, for two points"
-  picture_rail  | 4         | "along the picture rail, dusting it"
-  ladder        | 5         | "by ladder, at midnight"
-  bell_rope     | 5         | "by the bell rope, at some volume"
-  umbrella      | 5         | "under a borrowed umbrella"
-  bucket        | 5         | "in the roofer's bucket"
+// Each tier's places are filled in this order. story/places.stet has their words.
+pub table Place | tier: Int {
+  laps          | 0
+  wellingtons   | 0
+  lost_property | 0
+  doormat       | 0
+  mince_pies    | 1
+  manger        | 1
+  radiator      | 1
+  trolley       | 1
+  bran_tub      | 1
+  piano         | 2
+  horse         | 2
+  tombola       | 2
+  lectern       | 2
+  wendy_house   | 2
+  tree          | 3
+  cupboard      | 3
+  net           | 3
+  banner        | 3
+  pike          | 3
+  paper_chains  | 4
+  mistletoe     | 4
+  glitter_ball  | 4
+  beanstalk     | 4
+  hoop          | 4
+  picture_rail  | 4
+  ladder        | 5
+  bell_rope     | 5
+  umbrella      | 5
+  bucket        | 5
 }
 
-pub data Landing { singers: List<Singer>, place: Place }
+// A huddle is just singers whom the dotted lines join. With a place to come down, it's a landing.
+pub data Landing { huddle: List<Singer>, place: Place }
 
-// Those who hang together come down together, in a place that suits their average height.
+// Each huddle comes down together, in a place that suits its average height.
 pub fn landings(formation: Formation) -> List<Landing> {
-  claim result.map(it => it.singers) == formation.huddles()
+  claim result.map(it => it.huddle) == formation.huddles()
 
-  // No two landings are told as being in the same place.
+  // No two landings are in the same place.
   claim every later in 0..result.size {
-    every earlier in 0..later { result[earlier].place.words != result[later].place.words }
+    every earlier in 0..later { result[earlier].place != result[later].place }
   }
 
-  var told = List<Landing>()
-  for singers in formation.huddles() {
-    tier = tier_at(singers.sum(it => Int(formation.spot(it).pitch)) / singers.size)
-    free = Place.all.filter(place => told.all(it => it.place != place))
-    place =
-      free.min_by(it => (it.tier - tier).abs()) else panic("there are more places than singers")
-    told.push(Landing { singers, place })
+  var landed = List<Landing>()
+  for huddle in formation.huddles() {
+    tier = tier_at(huddle.sum(it => Int(formation.spot(it).pitch)) / huddle.size)
+    free = Place.all.filter(place => landed.all(it => it.place != place))
+
+    // No tier is known to run out of places, but that isn't proved. If one did, a place at the
+    // wrong height would be better than a place used twice, or no party.
+    place = free.min_by(it => (it.tier - tier).abs()) else panic("a huddle has no place left")
+    landed.push(Landing { huddle, place })
   }
 
-  told
+  landed
 }

@@ -14,7 +14,7 @@ test "the first landing at a height has its usual place, and the rest have other
   plain = played(cues)
   var taken = List<Place>()
   for landing in landings(perform(cues).formation()) {
-    wanted = usual[landing.singers.sum(it => plain.pitches[it]) / landing.singers.size]
+    wanted = usual[landing.huddle.sum(it => plain.pitches[it]) / landing.huddle.size]
     expect landing.place == wanted or taken.has(wanted)
     expect landing.place.tier == wanted.tier and not taken.has(landing.place)
     taken.push(landing.place)

@@ -207,10 +207,10 @@ pub fn Model.near_misses(self) -> List<Rift> {
 
 pub fn Model.land_together(self, rift: Rift) -> Bool {
   (one, other) = pair_in(rift)
-  var landing: List<Singer> = [one]
+  var huddle: List<Singer> = [one]
   for _ in @order {
-    landing = @order.filter(it => landing.any(member => member == it or @are_near(member, it)))
+    huddle = @order.filter(it => huddle.any(member => member == it or @are_near(member, it)))
   }
 
-  landing.has(other)
+  huddle.has(other)
 }

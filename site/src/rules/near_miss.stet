@@ -24,7 +24,7 @@ claim every rift: Rift {
 }
 
 pub fn near_misses(evening: Evening) -> List<NearMiss> {
-  // They're just the unmended rifts whose pair share a landing, and whose line can be told.
+  // They're just the unmended rifts whose pair end in one huddle, and whose line can be told.
   claim every miss: NearMiss {
     result.has(miss)
       == (not evening.is_mended(miss.rift)

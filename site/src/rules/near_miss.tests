@@ -5,7 +5,7 @@ import ./rehearsals
 
 fn missed(cues: [Cue]) -> List<Rift> { near_misses(perform(cues)).map(it => it.rift) }
 
-test "Otto and Winifred share a landing, out of earshot, and gossip has told her" {
+test "Otto and Winifred end in one huddle, out of earshot, and gossip has told her" {
   evening = perform([Cue {}; 5])
   expect not evening.formation().can_talk(:otto, :winifred)
   expect evening.whisper_to(:winifred, :knot)?.teller == :pip
@@ -23,7 +23,7 @@ test "nobody but Barnaby has a near miss before the news has reached them" {
   expect not missed(cues).has(rift)
 }
 
-test "neither a mended rift nor a proposal is a near miss, though all twelve land together" {
+test "neither a mended rift nor a proposal is a near miss, though all twelve end in one huddle" {
   expect perform(rehearsals.seven_mended).formation().huddles().size == 1
   expect missed(rehearsals.seven_mended) == []
 }

@@ -8,6 +8,7 @@ import ../rules/landing { Landing }
 import ../rules/near_miss { NearMiss }
 import ../rules/rifts { Rift }
 import ./people { listed }
+import ./places
 
 pub table title(chord: Chord) -> Str {
   :c_major      => "The Long Table"
@@ -42,8 +43,8 @@ pub fn harmony(chord: Chord, formation: Formation) -> Text {
 pub const basses_in_rafters = "All three basses finish in the rafters. They carve their initials there, and ask if it might be the back row from now on."
 
 pub fn descent(landing: Landing) -> Text {
-  verb = if landing.singers.size == 1 { "comes down alone" } else { "come down together" }
-  "{listed(landing.singers)} {verb} {landing.place.words}."
+  verb = if landing.huddle.size == 1 { "comes down alone" } else { "come down together" }
+  "{listed(landing.huddle)} {verb} {places.words(landing.place)}."
 }
 
 // A singer's night depends on whether they ended on a note of the chord.

@@ -3,7 +3,7 @@ import ../rules/landing { Place }
 
 fn lines_of_the_night() -> List<Text> {
   Singer.all.flat_map(it => [Text(night_of(it, true)), Text(night_of(it, false))])
-    + Place.all.map(it => Text(it.words))
+    + Place.all.map(it => Text(places.words(it)))
     + [Text(basses_in_rafters), Text(farewell(true)), Text(farewell(false))]
 }
 

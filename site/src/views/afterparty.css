@@ -21,7 +21,7 @@ p { margin: 0.5rem 0; }
   line-height: 1.25;
 }
 
-.huddle { display: grid; gap: 0.3rem; padding-block: 0.55rem; border-top: 1px solid var(--rule); }
-h3 + .huddle { border-top: 0; }
-.huddle p { margin: 0; font-size: 0.96rem; }
+.landing { display: grid; gap: 0.3rem; padding-block: 0.55rem; border-top: 1px solid var(--rule); }
+h3 + .landing { border-top: 0; }
+.landing p { margin: 0; font-size: 0.96rem; }
 .night { display: flex; gap: 0.6rem; align-items: center; line-height: 1.25; }

@@ -34,16 +34,16 @@ pub view Afterparty(evening: Evening) {
     }
     <h3><Squeaky text="How They Came Down"/></h3>
     for at, landing in landings(@formation) key at {
-      <Huddle landing={landing} formation={@formation} last_chord={@last_chord}/>
+      <Descent landing={landing} formation={@formation} last_chord={@last_chord}/>
     }
     <p class="farewell">{party.farewell(not evening.mendings.is_empty())}</p>
   </article>
 }
 
-view Huddle(landing: Landing, formation: Formation, last_chord: Chord) {
-  <div class="huddle">
+view Descent(landing: Landing, formation: Formation, last_chord: Chord) {
+  <div class="landing">
     <p><b>{party.descent(landing)}</b></p>
-    for singer in landing.singers {
+    for singer in landing.huddle {
       <p class="night">
         <Faces singers={[singer]}/>
         {party.night_of(singer, last_chord.has(formation.spot(singer).pitch))}

@@ -16,7 +16,7 @@ test "the party is told from where everyone hangs" {
   expect tab.texts(css(".harmony"))
     == ["7 of the 12 are on C major, with other suggestions from Cedric, Noor, Otto, Gus and Pip."]
   expect tab.count(css(".in-tune")) == 7 and tab.count(css(".in-tune[data-note='felix C']")) == 1
-  expect tab.texts(css(".huddle b")) == [
+  expect tab.texts(css(".landing b")) == [
     "Cedric, Noor, Felix, Iris, Pip and Maud come down together in the Christmas tree.",
     "Barnaby comes down alone through the paper chains.",
     "Otto, Dot and Winifred come down together on top of the hymn book cupboard.",
@@ -80,11 +80,11 @@ test "all twelve can end on the chord" {
 test "twelve who come down together get a line each, after the epilogues" {
   tab = open_and_click_through(rehearsals.seven_mended)
   nights = tab.texts(css(".night"))
-  expect tab.count(css(".huddle")) == 1 and tab.count(css(".night .faces")) == 12
+  expect tab.count(css(".landing")) == 1 and tab.count(css(".night .faces")) == 12
   expect Singer.all.all(singer => nights.count(it => it.starts_with(singer.label)) == 1)
   expect tab.count(css(".epilogue")) == 7
-  expect tab.texts(css(".epilogue, .huddle p"))
-    == tab.texts(css(".epilogue")) + tab.texts(css(".huddle b")) + nights
+  expect tab.texts(css(".epilogue, .landing p"))
+    == tab.texts(css(".epilogue")) + tab.texts(css(".landing b")) + nights
 }
 
 const duet_line = "Barnaby gets as far as Iris's elbow, and offers it a mince pie."
@@ -100,7 +100,7 @@ fn headings(tab: BrowserTab) -> List<Text> { tab.texts(css(".afterparty h3")) }
 fn near_miss_lines(tab: BrowserTab) -> List<Text> { tab.texts(css(".near-miss")) }
 
 fn land_together(tab: BrowserTab, one: Str, other: Str) -> Bool {
-  tab.texts(css(".huddle b")).any(it => it.contains(one) and it.contains(other))
+  tab.texts(css(".landing b")).any(it => it.contains(one) and it.contains(other))
 }
 
 test "with no jobs at all, The Granny Knot is a near miss, which mends nothing" {
@@ -161,11 +161,11 @@ test "near misses come between the epilogues and the landings, and no rift has b
   epilogues = tab.texts(css(".epilogue"))
   expect epilogues.map(it => it.first_bytes(15)) == ["Barnaby and Iri", "Dot's new punch"]
   expect land_together(tab, "Kofi", "Dot")
-  expect tab.texts(css(".afterparty h3, .epilogue, .near-miss, .huddle b"))
+  expect tab.texts(css(".afterparty h3, .epilogue, .near-miss, .landing b"))
     == ["And Afterwards"]
       + epilogues
       + ["So Nearly", knot_line, fruitcake_line, "How They Came Down"]
-      + tab.texts(css(".huddle b"))
+      + tab.texts(css(".landing b"))
 }
 
 test "a near miss goes if the last verse is sung again, and its pair are parted" {
@@ -210,7 +210,7 @@ test "Maud and Dot don't reach for cold tea that they've never heard of" {
 
 // Each landing, as who comes down and where.
 fn landings_told(tab: BrowserTab) -> List<(Text, Text)> {
-  tab.texts(css(".huddle b")).map(line => {
+  tab.texts(css(".landing b")).map(line => {
     sentence = line.replace(" comes down alone ", "|").replace(" come down together ", "|")
     (who, some(place)) = sentence.cut('|') else panic("it has another form")
     (Text(who), Text(place))
@@ -236,7 +236,7 @@ test "with no jobs at all, eight landings are in eight places, also after a relo
     "on the piano.",
     "in the front row's laps.",
   ]
-  expect tab.texts(css(".huddle b"))[4..] == [
+  expect tab.texts(css(".landing b"))[4..] == [
     "Iris, Otto, Gus, Pip and Winifred come down together with most of the mistletoe.",
     "Maud comes down alone on the back half of the pantomime horse.",
     "Kofi comes down alone in the manger.",
