@@ -7,8 +7,8 @@ import ../rules/formation { Formation }
 import ../rules/landing { Landing }
 import ../rules/near_miss { NearMiss }
 import ../rules/rifts { Rift }
-import ./people { listed }
 import ./places
+import ./wording { listed }
 
 pub table title(chord: Chord) -> Str {
   :c_major      => "The Long Table"

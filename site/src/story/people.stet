@@ -15,19 +15,3 @@ pub table portrait(singer: Singer) -> Str {
   :dot      => "Landlady of the Stoat and Trumpet. Proud of her punch."
   :winifred => "Chairs everything. Brought up Pip, and takes the minutes at breakfast."
 }
-
-pub fn listed(singers: [Singer]) -> Text {
-  in_a_sentence(singers.map(it => it.label)) else "nobody"
-}
-
-pub fn in_a_sentence(names: [Str]) -> Text? {
-  last = try names.last()
-  if names.size == 1 { return Text(last) }
-  "{names[..names.size - 1].join(", ")} and {last}"
-}
-
-test listed {
-  []                 => "nobody"
-  [:pip]             => "Pip"
-  [:pip, :dot, :gus] => "Pip, Dot and Gus"
-}

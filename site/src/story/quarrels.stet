@@ -1,4 +1,5 @@
 // How the programme describes each rift.
+import ../rules/cast { Singer }
 import ../rules/rifts { Rift }
 
 pub table title(rift: Rift) -> Str {
@@ -12,6 +13,10 @@ pub table title(rift: Rift) -> Str {
   :wedding   => "Special Delivery"
   :voyage    => "The Puffin Boat"
 }
+
+// The two singers, in the order that their names and faces are always shown. The hearer is second,
+// so that where one has news for the other, as Barnaby has for Iris, it passes from left to right.
+pub fn pair(rift: Rift) -> List<Singer> { [rift.other, rift.hearer] }
 
 pub table grievance(rift: Rift) -> Str {
   :duet      => "Thirty years ago he lost his nerve, and left her to sing both parts. He has stood in the back row ever since."

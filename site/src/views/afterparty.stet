@@ -7,6 +7,7 @@ import ../rules/formation { Formation }
 import ../rules/landing { Landing, landings }
 import ../rules/near_miss { near_misses }
 import ../story/party
+import ../story/quarrels
 import ./sight
 
 pub view Afterparty(evening: Evening) {
@@ -28,7 +29,7 @@ pub view Afterparty(evening: Evening) {
     if not @misses.is_empty() { <h3><Squeaky text="So Nearly"/></h3> }
     for miss in @misses {
       <p class="near-miss">
-        <Faces singers={[miss.rift.other, miss.rift.hearer]}/>
+        <Faces singers={quarrels.pair(miss.rift)}/>
         {party.so_nearly(miss)}
       </p>
     }

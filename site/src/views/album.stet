@@ -18,7 +18,7 @@ pub view Album(memories: Memories) {
     for rift in Rift.all {
       is_found = memories.rifts.has(rift)
       <li class.found={is_found}>
-        <Faces singers={[rift.other, rift.hearer]}/>
+        <Faces singers={quarrels.pair(rift)}/>
         <b>{quarrels.title(rift)}</b>
         <i>
           if is_found { {party.epilogue(rift)} } else { "Not yet." }

@@ -6,8 +6,8 @@ import ../rules/cast { Singer }
 import ../rules/evening { verse_count }
 import ../rules/rifts { Rift }
 import ../rules/standing { Standing, standing_of }
-import ../story/people { listed }
 import ../story/quarrels
+import ../story/wording { listed }
 import ./help
 import ./prompt_box { ChordPrompter, RiftPrompter }
 
@@ -31,11 +31,11 @@ view Entry(rift: Rift) {
     class.lost={@state.is_lost()}
   >
     <button class="plain summary" aria-expanded={@is_followed} on.click={concert.follow(rift)}>
-      <Faces singers={[rift.other, rift.hearer]}/>
+      <Faces singers={quarrels.pair(rift)}/>
       <span>
         <b class="title">{quarrels.title(rift)}</b>
         " "
-        <i class="pair">{listed([rift.other, rift.hearer])}</i>
+        <i class="pair">{listed(quarrels.pair(rift))}</i>
       </span>
     </button>
     if @is_followed { <p class="grievance">{quarrels.grievance(rift)}</p> }

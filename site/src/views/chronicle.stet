@@ -7,10 +7,10 @@ import ../rules/evening { Evening, verse_count }
 import ../rules/gossip { Whisper }
 import ../rules/news { News }
 import ../rules/rifts { Rift }
-import ../story/people { listed }
 import ../story/quarrels
 import ../story/scenes
 import ../story/tidings
+import ../story/wording { listed }
 import ./sight
 
 pub view Chronicle(evening: Evening) {
@@ -44,7 +44,7 @@ view Scene(rift: Rift) {
   paragraphs = scenes.paragraphs(rift)
 
   <div class="scene">
-    <div class="vignette"><Faces singers={[rift.other, rift.hearer]}/></div>
+    <div class="vignette"><Faces singers={quarrels.pair(rift)}/></div>
     <div id={sight.id_of(:scene_opening(rift))}>
       <h3><Squeaky text={quarrels.title(rift)} rise={2.0}/></h3>
       <p>{paragraphs[0]}</p>

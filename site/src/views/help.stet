@@ -1,8 +1,8 @@
 // Everything that teaches the game: the prologue, the rules and the hints.
 import ../chalk/lettering { Squeaky }
-import ../rules/cue { Cue, Job }
 import ../rules/pencil
 import ../rules/rifts { Rift }
+import ../story/wording { jotted }
 
 pub view Prologue() {
   <div class="prologue">
@@ -73,17 +73,4 @@ pub view PencilNote(rift: Rift) {
       for verse, cue in pencil.cues_for(rift) key verse { <li>{jotted(cue)}</li> }
     </ol>
   </details>
-}
-
-pub fn jotted(cue: Cue) -> Text {
-  steps = Job.all.filter_map(job => cue.holder(job).map(singer => instruction(job, singer.label)))
-  if steps.is_empty() { "Just sing." } else { steps.join(" ") }
-}
-
-fn instruction(job: Job, name: Str) -> Text {
-  match job {
-    :solo => "Solo for {name}."
-    :fruitcake => "Cake to {name}."
-    :let_go => "Let {name} go."
-  }
 }

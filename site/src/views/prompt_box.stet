@@ -6,9 +6,8 @@ import ../rules/ending { Ending }
 import ../rules/prompter { Way }
 import ../rules/rifts { Rift }
 import ../scrapbook
-import ../story/people { in_a_sentence }
 import ../story/quarrels
-import ./help { jotted }
+import ../story/wording { in_a_sentence, jotted }
 
 const no_way = "There's no way from here."
 

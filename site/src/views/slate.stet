@@ -9,6 +9,7 @@ import ../rules/evening { draught_in }
 import ../rules/formation { Draught, Formation }
 import ../rules/stave { Spot, earshot }
 import ../story/people
+import ../story/wording { listed }
 import ./finale { Finale }
 import ./floater { Floater }
 import ./traffic { Traffic }
@@ -45,7 +46,7 @@ view Caption(singer: Singer, neighbours: [Singer]) {
   <p class="caption">
     <b class="voice-{singer.voice.name}">"{singer.label}, {singer.voice.name}. "</b>
     "{people.portrait(singer)} "
-    <i>"Can whisper to {people.listed(neighbours)}."</i>
+    <i>"Can whisper to {listed(neighbours)}."</i>
   </p>
 }
 
