@@ -21,6 +21,9 @@ pub fn Standing.is_lost(self) -> Bool {
   self is :spoiled(_) | :forestalled(_) | :stranded(_) | :out_of_verses
 }
 
+// Whether the conductor's choices may still matter to the rift.
+pub fn Standing.is_in_play(self) -> Bool { self != :mended and not @is_lost() }
+
 // The news that's going round, and could still mend something.
 pub fn useful_news(evening: Evening) -> List<News> {
   Rift.all.filter(rift => standing_of(rift, evening) is :unheard(_) | :apart).map(rift => rift.news)

@@ -23,6 +23,7 @@ view Entry(rift: Rift) {
   live state = standing_of(rift, concert.tonight)
   live is_followed = concert.followed == rift
   live is_mending = concert.outlook.is_mended(rift)
+  live can_be_asked_about = concert.stage == :choosing and @state.is_in_play()
 
   <li
     data-rift={rift.name}
@@ -39,22 +40,23 @@ view Entry(rift: Rift) {
       </span>
     </button>
     if @is_followed { <p class="grievance">{quarrels.grievance(rift)}</p> }
-    <p class="standing">
-      if @is_mending and @state != :mended {
-        "♥ They'll make it up if you sing now."
-      } else if not @state.is_lost() and standing_of(rift, concert.outlook) is :spoiled(teller) {
-        <span class="warning-words">
-          "Careful! If you sing now, {rift.hearer.label} will hear it from {teller.label}."
-        </span>
-      } else {
-        <Obstacle rift={rift} state={@state}/>
-      }
-    </p>
-    if @is_followed and concert.stage == :choosing and @state != :mended and not @state.is_lost() {
-      <RiftPrompter rift={rift}/>
-    }
+    <p class="standing"><Prospect rift={rift} state={@state}/></p>
+    if @is_followed and @can_be_asked_about { <RiftPrompter rift={rift}/> }
     if @is_followed and not @is_mending { <help.PencilNote rift={rift}/> }
   </li>
+}
+
+// A promise or a warning about the verse on the slate, or else how the rift stands.
+view Prospect(rift: Rift, state: Standing) {
+  live if_sung = if state.is_in_play() { some(standing_of(rift, concert.outlook)) } else { none }
+
+  match @if_sung {
+    some(:mended) => "♥ They'll make it up if you sing now."
+    some(:spoiled(teller)) => <span class="warning-words">
+      "Careful! If you sing now, {rift.hearer.label} will hear it from {teller.label}."
+    </span>
+    else => <Obstacle rift={rift} state={state}/>
+  }
 }
 
 view Obstacle(rift: Rift, state: Standing) {
