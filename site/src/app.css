@@ -1,8 +1,11 @@
 .hall {
   --programme-width: 22.5rem;
 
-  /* The slate is as large as it can be with its ledge still on the screen. */
-  max-width: calc(max(43rem, (100dvh - 13rem) * 1110 / 736) + var(--programme-width) + 3.5rem);
+  /* The slate is as large as it can be with its ledge still on the screen. app.stet sets
+     the drawing's size from chalk/layout.stet. */
+  --slate-width: max(43rem, (100dvh - 13rem) * var(--drawing-width) / var(--drawing-height));
+
+  max-width: calc(var(--slate-width) + var(--programme-width) + 3.5rem);
   margin-inline: auto;
   padding: 0.3rem clamp(0.3rem, 1.5vw, 1rem) 0.5rem;
   background: none;

@@ -1,6 +1,7 @@
 // Basses in the Rafters, a story game about a choir that has been at the helium.
 import widgets/dialog
 import widgets/shortcuts
+import ./chalk/layout { drawing_height, drawing_width }
 import ./concert
 import ./rules/cue { Job }
 import ./views/ledge { Ledge }
@@ -30,6 +31,8 @@ view Page() {
 
   <div
     class="hall dark"
+    style.--drawing-width="{drawing_width}"
+    style.--drawing-height="{drawing_height}"
     on.keydown={if @keys.press(event, job_keys) is some(job) { concert.take_up(job) }}
   >
     <Masthead on.start_over={ask_to_start_over()}/>

@@ -1,5 +1,8 @@
-// The squeaky alphabet. Each letter is a few strokes of chalk, 10 units high, and is set a little
-// askew, as if it too had been at the helium.
+// The squeaky alphabet. Each letter is a few strokes of chalk, and is set a little askew, as if it
+// too had been at the helium.
+
+// The strokes below are all drawn to this height.
+pub const glyph_height = 10.0
 
 table glyph(letter: u8) -> (F64, Literal) {
   'A'  => (7.4, "M0 10Q2 3 3.8 0Q5.6 4 7.4 10M1 7.2Q4 6.2 6.6 6.8")

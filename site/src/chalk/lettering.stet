@@ -1,5 +1,5 @@
 // Words in the squeaky alphabet.
-import ./alphabet { Line, set_line }
+import ./alphabet { Line, glyph_height, set_line }
 
 // For a drawing. The words are centred on `x`, and stand on `y`.
 pub view Chalked(text: Str, x: Int, y: Int, scale: F64 = 1.0) {
@@ -30,7 +30,7 @@ view Strokes(line: Line) {
     for at, letter in line.letters key at {
       <path
         d={letter.strokes}
-        transform="translate({letter.x} {-letter.lift}) rotate({letter.tilt}) scale({letter.scale}) translate(0 -10)"
+        transform="translate({letter.x} {-letter.lift}) rotate({letter.tilt}) scale({letter.scale}) translate(0 {-glyph_height})"
       />
     }
   </g>

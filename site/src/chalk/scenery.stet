@@ -1,5 +1,6 @@
 // The village hall, as it's chalked behind the singers.
 import ../rules/stave { Pitch, y_of }
+import ./layout { drawing_width, highest_note_letter }
 import ./lettering { Chalked }
 
 const stave_lines: List<Pitch> = [2, 4, 6, 8, 10]
@@ -22,15 +23,14 @@ pub view Scenery() {
 
 view Rafters() {
   <g class="rafters">
-    <path d="M0 22H1110M0 32H1110M0 120H1110M0 129H1110"/>
+    <path d="M0 22H{drawing_width}M0 32H{drawing_width}M0 120H{drawing_width}M0 129H{drawing_width}"/>
     for bay in 0..6 {
       <path d="M{bay * 185} 120l86 -88m13 0l86 88m-13 0l-79.5 -81l-79.5 81"/>
     }
   </g>
 }
 
-// The parade's balloon, with its head through the skylight. Its sigh floats above the note's letter
-// of a singer at the ceiling.
+// The parade's balloon, with its head through the skylight.
 view Goose() {
   <g class="goose">
     <path
@@ -39,7 +39,7 @@ view Goose() {
     />
     <path class="beak" d="M118 -10l34 8l-32 6l26 12l-34 -3z"/>
     <path d="M90 -10q7 7 14 0M22 -33q8 30 0 63M46 -33q5 18 2 38"/>
-    <Chalked text="pfffffff" x={214} y={-18} scale={1.7}/>
+    <Chalked text="pfffffff" x={214} y={highest_note_letter - 10} scale={1.7}/>
   </g>
 }
 

@@ -1,4 +1,6 @@
 // What's chalked on the slate for the last chord.
+import ../chalk/alphabet { glyph_height }
+import ../chalk/layout { note_letter_height, note_letter_lift }
 import ../chalk/lettering { Chalked }
 import ../rules/cast { Singer, Voice }
 import ../rules/chord { chord_of, letter_of }
@@ -20,7 +22,12 @@ pub view Finale(formation: Formation) {
         class.in-tune={@last_chord.has(spot.pitch)}
         data-note="{singer.name} {letter_of(spot.pitch)}"
       >
-        <Chalked text={letter_of(spot.pitch)} x={spot.x()} y={spot.y() - 56} scale={2.2}/>
+        <Chalked
+          text={letter_of(spot.pitch)}
+          x={spot.x()}
+          y={spot.y() - note_letter_lift}
+          scale={F64(note_letter_height) / glyph_height}
+        />
       </g>
     }
   </g>

@@ -39,7 +39,13 @@
 
 /* Where the whole drawing fits, nothing can slide under its corner, so the name goes there. */
 @container (width >= 36rem) {
-  .chord-name { position: absolute; top: 0; right: 0; width: calc(100% * 240 / 1110); margin: 0; }
+  .chord-name {
+    position: absolute;
+    top: 0;
+    right: 0;
+    width: calc(100% * var(--name-width) / var(--drawing-width));
+    margin: 0;
+  }
 }
 
 .wind { color: var(--dust); }

@@ -1,4 +1,5 @@
 // The rehearsal slate, which shows where everyone hangs and who can whisper to whom.
+import ../chalk/layout { drawing_height, drawing_top, drawing_width, highest_note_letter }
 import ../chalk/lettering { Chalked }
 import ../chalk/scenery { Scenery }
 import ../chalk/slur
@@ -21,7 +22,12 @@ pub view Slate() {
   <div class="slate">
     <ChordName formation={@formation}/>
     <div class="scroller">
-      <svg class="drawing" viewBox="0 -44 1110 736" role="group" aria-label="The rehearsal slate">
+      <svg
+        class="drawing"
+        viewBox="0 {drawing_top} {drawing_width} {drawing_height}"
+        role="group"
+        aria-label="The rehearsal slate"
+      >
         <Scenery/>
         if concert.stage == :choosing { <Wind draught={draught_in(concert.verse)}/> }
         if concert.stage == :party {
@@ -60,18 +66,23 @@ view Wind(draught: Draught) {
   </g>
 }
 
-// This is a drawing of its own, so that it stays put when the rest of the slate is slid. In the
-// corner, it ends above the note's letter of a singer at the ceiling.
+// In the slate's corner, the chord's name has the same scale as the drawing, and reaches from its
+// top to just above the notes' letters.
+const chord_name_width = 240
+const chord_name_height = highest_note_letter - 2 - drawing_top
+
+// This is a drawing of its own, so that it stays put when the rest of the slate is slid.
 view ChordName(formation: Formation) {
   live sounding = chord_of(formation)
 
   <svg
     class="chord-name"
-    viewBox="0 0 240 34"
+    viewBox="0 0 {chord_name_width} {chord_name_height}"
+    style.--name-width="{chord_name_width}"
     role="img"
     aria-label="The choir is sounding {@sounding.label}"
   >
-    <Chalked text={@sounding.label} x={120} y={28} scale={2.2}/>
+    <Chalked text={@sounding.label} x={chord_name_width / 2} y={chord_name_height - 6} scale={2.2}/>
   </svg>
 }
 
