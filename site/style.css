@@ -22,6 +22,13 @@
   --faded-ink: #63524a;
   --rule: #ddcdb0;
   --berry: #9c2a3a;
+  --bright-paper: #fffdf6;
+  --paper-edge: #b7a483;
+
+  /* The gold, thinned so that the slate or the paper shows through. */
+  --faint-gold: color-mix(in srgb, var(--gold) 14.9%, transparent);
+  --soft-gold: color-mix(in srgb, var(--gold) 33.3%, transparent);
+  --half-gold: color-mix(in srgb, var(--gold) 50.2%, transparent);
 
   --glide: 0.7s cubic-bezier(0.3, 0.9, 0.4, 1);
 }

@@ -6,7 +6,7 @@
 .singer:hover .target { fill: #ffffff0f; }
 .singer:focus-visible .target { stroke: var(--gold); stroke-width: 2.5; }
 
-.spotlight { fill: #f7d07026; stroke: #f7d07080; stroke-width: 2; }
+.spotlight { fill: var(--faint-gold); stroke: var(--half-gold); stroke-width: 2; }
 .thought:not(.sought) :global(.token) { scale: 0.92; }
 .sought :global(.token) { scale: 1.15; filter: drop-shadow(0 0 5px var(--gold)); }
 
