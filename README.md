@@ -1,143 +1,148 @@
 # Basses in the Rafters
 
-A story game for the browser. The parade's goose has sighed its helium into the Little Umbrage village hall, and twelve singers hang on a chalk stave at the height of their voices. You conduct a carol of five verses, and there are nine pieces of unfinished business in the choir.
+This is a story game for the browser. The parade's goose has sighed its helium into the Little Umbrage village hall, and twelve singers now hang at the height of their voices. You conduct them through a carol of five verses, which is one *evening*.
 
-    stet run --watch    # serves it at http://127.0.0.1:8080
-    stet test           # needs Node 22.15 or later, and Chromium for a few tests
+The choir has nine pieces of unfinished business, such as an old quarrel or a proposal that was never made. Each is between two singers, and is called a *rift*. Singers can only whisper to those floating nearby, so you move them between verses, to carry the right news to a pair and bring them together. That *mends* their rift. Where everyone ends makes a chord, and the chord decides the party.
+
+## Play an evening
+
+You need Stet, and Node 22.15 or later. Run this in the project's folder, and open http://127.0.0.1:8080.
+
+    stet run
+
+The *slate* shows the singers, and what will happen if you sing now. Under it are three *jobs*. Choose one, or press 1, 2 or 3, and then pick a singer to give it to. The *programme* lists what each rift needs, and tells the story.
+
+1. Choose **Let go**, and pick Barnaby, who drifts over to Iris. Choose **Solo**, and pick Kofi. The programme says "They'll make it up if you sing now."
+2. Press **Sing verse 1**. Barnaby apologises, which mends The Unfinished Duet. Press **On to verse 2**.
+3. Choose **Let go**, and pick Gus. Press **Sing verse 2**, and then **On to verse 3**.
+4. Sing the last three verses with no jobs. In verse 3, Barnaby's recipe reaches Kofi, which mends A Remark About Punch.
+5. Press **Hold the last chord**. The programme says "Verse 5 of 5 · 2 mended", and the party begins:
+
+> **The Power Cut**
+>
+> 7 of the 12 are on D minor, with other suggestions from Barnaby, Iris, Maud, Pip and Dot.
+
+You can go back a verse at any time. If you're stuck, open a rift. Its pencil note gives a way from the first verse, and the *prompter* looks for one from where you are.
+
+## The rules, and how each is checked
+
+A rule that is **proved** holds for every evening. One that is **tested** has only been tried on examples. Nothing is proved unless it's listed so, and all of the proofs leave out two things.
+
+- **The story's tables** say where everyone starts, who cooks, who are friends, where news starts and what kind it is, and what each rift needs. Tests compare them with rules/model.tests, which is a plain second version of the game.
+- **What the page draws and says** is only tested. walk.tests plays, goes back, starts again and reloads, and compares the page with the plain version after every step.
+
+### Moving
+
+These are proved:
+
+- The solo lifts its singer three steps, and the fruitcake sinks its holder three. Each tugs that singer's friends one step the same way. The moves add up and stop at the ceiling and the floor, and no friendship can cancel a job.
+- The friendships, which are drawn as red ties, are just the old ones and the pairs who have made it up.
+- Whoever is let go drifts three places or to the wall, rightward in verses 1, 3 and 5 and leftward in the others. The rest keep their order and shuffle a place at most, and no two share a column.
+- Each verse moves the choir by the jobs that were given for it, just as they were tried out.
+
+### Whispering
+
+These are proved:
+
+- Two singers can talk exactly when each is within the other's circle of earshot on the slate. Every whisper and mending is between two who can talk in that verse.
+- A secret may be told to anyone, a recipe passes only between cooks, and an apology or a proposal goes only from its source to the one it's for.
+- Whoever passes news on is its source, or was told it in an earlier verse.
+- Some rifts have a *forerunner*, which is a rift that must be mended first. Their news starts with one of the forerunner's pair. It isn't whispered, and they aren't mended, until at least the verse after the forerunner is.
+- Unless news is waiting in that way, whoever is in earshot of it and may be told it hears it.
+
+It's tested that dotted lines join just those who can talk. What Chromium really paints for them is measured on the opening slate alone, and nothing checks the moment in which singers glide.
+
+What's said in a scene isn't a whisper, so Dot may be told the recipe again after Kofi gives it to her in theirs. The scenes and the party were written to rely only on news that their singers have, but nothing checks that.
+
+### Mending
+
+These are proved:
+
+- A rift is mended only when its pair meet, and its news has reached the one or two who have to hear it. That's always enough, with two exceptions. Otto is forgiven only if Winifred had his confession from him and nobody else, and Noor accepts only one of her two proposals. So no evening mends all nine.
+- Every rift can be mended, since the build plays each pencil note through.
+- The programme calls a rift *lost* ("Too late" or "Not tonight") exactly when Noor has accepted the other suitor, gossip has spoiled the confession, its forerunner is lost, or too few verses are left for it and its unmended forerunners. It then stays lost, and is never mended.
+- When the programme says "The news has arrived", that's so, the pair are out of earshot, and meeting in any later verse mends the rift. It's also right about what is mended, who must still hear, which forerunner is awaited or lost, who told on Otto and whom Noor accepted.
+
+If both suitors propose in one verse, Noor accepts Felix. "Too late" counts verses and not distance, so a rift that isn't called lost may still be out of reach. A test mends seven in one evening. That none mends eight comes from a search that isn't part of the project.
+
+### The prompter
+
+The prompter starts from the verses that have been sung, and ignores unsung jobs. It looks at this verse and the next, but never past the fifth. These are proved:
+
+- If any jobs mend the rift in that time, it gives a *way* that does, with the fewest verses and then the fewest jobs.
+- If none do, it says "There's no way from here." when one or two verses are left, and otherwise "Not in the next two verses."
+- A way's *cost* is exactly the rifts that would newly be lost after it, apart from those of which the prompter would now say that there's no way.
+- Asked for a last chord, it gives the jobs that end on it with the most rifts mended, and then the fewest jobs, and says how many the evening will have mended. It says that there's no way only if no jobs end on that chord.
+
+It doesn't look for the lowest cost, so another way that's just as short may lose fewer rifts. With three or more verses left, a cost may name a rift that no jobs could have mended.
+
+These are tested:
+
+- While a verse is being chosen, the open rift offers the prompter unless it's mended or lost. Before verse 5, the programme also offers all seven chords, and stars those whose parties the scrapbook lacks.
+- The prompter is silent until it's asked, and doesn't mention a cost if there's none. The same question after the same verses gets the same answer, and asking changes neither the evening nor the scrapbook.
+- "Chalk it in" replaces all unsung jobs with the prompter's for this verse, and doesn't sing.
+- An answer stays until you sing, go back, start again or reload. Each rift keeps its own, but only the latest chord's is shown.
+
+That an answer comes within two seconds is only measured. The slowest that a search found took 0.65 s in Chromium, and a chord took under 0.1 s. `stet profile site/src/views/prompt_box.tests --only slowest` times them again.
+
+### The party
+
+The party tells an epilogue for each mended rift, then the near misses, and then the landings, with a line for each singer. A *huddle* is a group that the dotted lines join, or a singer alone. A *landing* is a huddle and the place where it comes down. These are proved:
+
+- The last chord is the one of seven that the most singers are on. A draw goes to the chord with more singers on its root, and then to the earlier in the scale.
+- Each huddle has one landing, and no two landings have the same words for their place.
+- A rift is a *near miss* exactly when it's unmended, isn't a proposal, its pair end in one huddle, and whoever acts in its line has its news, from anyone. So no rift gets both an epilogue and a near miss. They come once each, in the programme's order.
+- Those who act are Winifred for the knot, Gus for the marrow, both Maud and Dot for the fruitcake, Kofi for the punch, Pip for the letter and Maud for the rota. Barnaby acts on his own apology, so he needs to hear nothing.
+
+These are tested:
+
+- The huddles, and the singers on each chord, are worked out rightly. The proofs above and the prompter's take them as given.
+- Near misses are told under "So Nearly" with the pair's faces, and the heading is left out if there are none. They change nothing in the tally, the ties, the chord or the scrapbook.
+- A landing's place suits its average height. The first at each of six heights has that height's usual place, such as the piano. A search that isn't part of the project found that no height runs out of places. If one did, the rest would take the nearest that are free.
+- No line has anyone leave the hall that night, or moves something that a near miss uses, such as Otto's hat. Only a list of words checks this.
+
+### Saving and starting again
+
+These are proved:
+
+- Singing a verse keeps every earlier position, whisper and mending, and no rift is mended twice. Playing up to five verses never panics.
+- Starting again, which "From the top" and "Another evening" both do, asks first and needs a yes. That nothing else wipes the evening is only tested.
+
+These are tested:
+
+- The browser keeps the verses that have been sung. It doesn't keep unsung jobs, including those of a verse that you've just gone back on.
+- It keeps only the evening that was saved last. If you sing in a second tab and reload the first, the first evening is gone.
+- The *scrapbook* keeps every mending and party that any tab has found. A party goes in as verse 5 is sung, even if you go back without reading it.
+- A saved evening is checked as the page opens, and set aside if it has more than five verses or gives someone two jobs. A scrapbook that can't be read starts afresh.
+
+### On the screen
+
+These rules are only tested, as are the story so far, the slate's marks and the keyboard. That a reload keeps your place has no test.
+
+- A scene or the party scrolls just far enough to show its title and first paragraph. "On to verse …" scrolls just far enough to show the slate and the jobs, or on a short screen the jobs and the foot of the slate. A verse with no scene moves nothing, a reload keeps your place, and starting again goes to the top.
+- Before verse 1, a phone has the first tip just above the jobs, so that both fit a screen of 390 by 800. A wider screen has it in the programme.
+- A tie arches over its pair, unless hanging under them would run through fewer singers. In a crowd it may still pass behind someone.
+- The chord's name is in the slate's corner, or above the drawing if that has to be slid. It and the goose's sigh are above any note's letter, and the audience is below any singer's name.
+- In a high-contrast theme, the slate is plain black with bolder chalk, and the rest of the page takes the theme's colours.
+
+Tests check the music's notes and that it plays, but not how it sounds. Stet's pages are experimental, and this one has only been tried in Chromium.
+
+## Working on it
+
+    stet run --watch    # serves the page, and follows your edits
+    stet test           # needs Chromium for a few tests
     stet test --scripts # also measures high contrast, which needs Python 3.10 or later
     stet prove
     stet release        # writes the site to site/dist
 
-It's written in Stet, whose pages are experimental. This one has only been tried in Chromium.
-
-## How to play
-
-Before each verse, choose a job on the ledge (or press 1, 2 or 3), and pick a singer.
-
-- The **solo** lifts them three steps, and the **fruitcake** sinks them three. Friends, who are joined by red ties, are tugged one step the same way.
-- Whoever is **let go** drifts three places on the draught, which turns round every verse.
-
-Dotted lines join those who can whisper, and news crosses one line in a verse. The slate shows what will happen before you sing, and the programme says what each pair needs in order to make it up. Where everyone ends makes one of seven chords, and the party is told from it.
-
-You can go back a verse at any time, and if you're stuck, each rift has a pencil note that starts from the top, and a prompter who starts from where you are. The browser keeps the verses that you've sung, and a scrapbook of all that you've found.
-
-## The prompter
-
-The prompter starts from the verses that have been sung, ignores unsung jobs, and says nothing until it's asked.
-
-- **Rifts.** While a verse is being chosen, the open rift offers "Ask the prompter", unless it's mended or called lost. The prompter looks at this verse and the next, never past the fifth, and gives the way with the fewest verses, then the fewest jobs. With no way, it says "There's no way from here." if one or two verses are left, and otherwise "Not in the next two verses."
-- **A way's cost** is each rift that isn't called lost now, but would be after that way, apart from those of which the prompter would now say "There's no way from here." With none, there's no cost line. With three or more verses left the prompter can't see to the end, so a cost may then name a rift that no jobs could have mended.
-- **Chords.** While verse 5 is being chosen, the programme offers all seven, and marks those whose parties the scrapbook lacks. The prompter gives the jobs that end on the chord and mend the most rifts, then the fewest jobs, and says how many the evening will have mended. If no jobs end on it, it says "There's no way from here."
-- **"Chalk it in"** replaces all unsung jobs with the way's jobs for this verse. It doesn't sing.
-- **An answer stays** until you sing, go back, start again or reload. Each rift keeps its own, and shows it whenever it's open. Of the chords, only the latest one asked for is shown.
-- The same question after the same verses always gets the same answer, and asking changes neither the evening nor the scrapbook.
-
-## Near misses
-
-A rift is a near miss when it's left unmended and its pair come down together, in one landing. The party tells these under "So Nearly", in the programme's order and with the pair's faces, and leaves out the heading if there's nothing to tell. The two proposals have none.
-
-- **A line is told only if whoever acts in it has the rift's news,** from anyone. Winifred must have heard who tied the goose, Gus what the goat ate, both Maud and Dot the lost ingredient, Kofi the honey wassail, Pip what's behind the clock, and Maud what labels the leeks. Barnaby acts on his own apology, so he needs to hear nothing. A pair who land together without their news get no line.
-- No rift gets both an epilogue and a near miss.
-- A near miss mends nothing. The tally, the ties, the chord and the scrapbook take no notice of it.
-
-## Smaller rules
-
-- The browser keeps one evening, the one that was saved last. If you sing in a second tab and reload the first, the first evening is gone. The scrapbook keeps what both found.
-- Jobs that haven't been sung don't outlast a reload, and that includes those of a verse that you've just gone back on.
-- If both suitors propose to Noor in one verse, she accepts Felix.
-- What's said in a scene isn't a whisper. Kofi gives Dot the recipe in theirs, but she isn't recorded as knowing it, and may be told it again.
-- The programme's "Too late" counts verses, and not distance. So it may still offer a rift for which the prompter has no way.
-- A party goes in the scrapbook as the fifth verse is sung, even if you go back without reading it.
-- A tie arches over its pair, unless it would run through fewer other singers by hanging under them. In a crowd it may still pass behind someone.
-- The chord's name is in the slate's corner, or on a line above the drawing if that has to be slid. It and the goose's sigh are above the highest that a note's letter can be.
-- The party tells the epilogues first, then the near misses, and then the landings, with a line for each singer.
-- A landing's place suits its singers' average height. The first to be told at each of six heights has that height's usual place, such as the piano, and later ones have others.
-- When a verse has a scene, or the party begins, the page scrolls just far enough to show its title and first paragraph. After "On to verse …" it scrolls just far enough to show the slate and the jobs, or on a screen that's too short, the jobs and the foot of the slate. Nothing moves if they're in sight already, or when a verse has no scene. A reload keeps your place, and starting again goes to the top of the page.
-- Before verse 1, a phone shows the tip about letting Barnaby go just above the jobs, so that both are on a first screen of 390 by 800. A wider screen has it in the programme.
-- In a high-contrast theme, light or dark, the slate is plain black with bolder chalk, and the rest of the page takes the theme's colours.
-- The audience sits below the name of a singer who is at the floor.
-
-## The rules that it keeps
-
-A *rift* is one of the nine pieces of unfinished business, and its *forerunner*, if it has one, is the rift that must be mended first. A *cue* is the jobs for one verse.
-
-The proofs are in site/src/rules, but for one in app.stet. All of them leave out two things, which are only tested:
-
-- **The story's tables:** where everyone starts, who cooks, the old friendships, who starts each piece of news and what kind it is, and what each rift needs. These are compared with a plain second version of the game, rules/model.tests, which has its own copy of them.
-- **What the page draws.** walk.tests chooses, sings, goes back, starts again and reloads, and compares the page with the plain version after every step.
-
-**A conversation is possible exactly when the slate shows two singers close enough.**
-- Proved: two singers can talk if and only if their positions on the slate are within the circle's radius of each other. Every whisper and reconciliation in any evening was between two who could talk in that verse.
-- Proved: whoever is in earshot of news that they may be told hears it, unless it's still waiting on a reconciliation.
-- Proved: a pair who meet with their news make it up. The exceptions are a suitor once Noor has accepted the other, and Otto once Winifred has heard his news from somebody else.
-- Proved: a secret may be told to anyone, a recipe passes only between cooks, and an apology or a proposal only from its source to the one it's for.
-- Only tested: that the page draws the heads at those positions, and dotted lines between just the near ones, while choosing, during a verse, at the party and after going back. On eleven evenings, each whisper and scene in the story is matched to a dotted line. What Chromium really paints is measured on the opening slate alone, and nothing checks the moment in which singers glide.
-
-**Nobody acts on news that hasn't reached them.**
-- Proved: whoever passes news on is its source, or was told it in an earlier verse. A rift is mended only once its news has reached the singer, or the two singers, who have to hear it.
-- Proved: Otto is forgiven only if Winifred had his confession from him, and from nobody else.
-- Proved: if a rift has a forerunner, its news starts with one of the forerunner's pair. That news isn't whispered, and the rift isn't mended, until at least the verse after the forerunner is mended.
-- Proved: a near miss is picked for the party only if whoever acts in its line has the news. "Near misses", above, says who that is.
-- The scenes and the party were written to rely on no other news. Nothing checks the prose.
-
-**Every reconciliation can be reached by some choices.**
-- Proved, by example: the build plays each rift's pencil note, and each one mends its rift. Page tests also click through all nine.
-
-**No single evening fits them all.**
-- Proved: every evening leaves a rift unmended, because Noor never accepts both of her proposals. Time is short too. A test plays an evening that mends seven. That none mends eight isn't proved or tested here: it comes from a search that isn't part of the project.
-
-**What's been sung stays sung, unless you go back or start again.**
-- Proved: singing a verse keeps every earlier position, whisper and reconciliation, and no rift is mended twice. Playing any five cues or fewer never panics.
-- Proved: starting again always asks first, and needs a yes. That covers every use of `start_over`, which is what "From the top" and "Another evening" do. That nothing else wipes the evening is only tested.
-- Checked as the page opens: a saved evening has at most five cues, and gives nobody two jobs. Any other is set aside.
-- Only tested: that the evening is still there after a reload. A second tab can replace it, as "Smaller rules" says.
-
-**The programme tells the truth about each rift.**
-- Proved: a rift is called lost ("Too late" or "Not tonight") exactly when Noor has accepted the other suitor, gossip has spoiled the confession, its forerunner is lost, or there isn't a verse left for it and one for each forerunner that's still to be mended. It then stays lost, and is never mended, however the evening goes on. A rift that isn't called lost may still be out of reach.
-- Proved: when it says "The news has arrived", that's so, the pair are out of earshot, and meeting in any later verse mends the rift. Those who "must hear" are just those who still have to, and "Mended" is said of just the mended rifts.
-- Proved: it names the right forerunner, the singer who really told on Otto, and the suitor whom Noor really accepted. "It needed" blames only a forerunner that's lost.
-- Only tested: the words that the page shows for each of those, and its promises and warnings about the verse that's being chosen.
-
-**The prompter's ways do just what it says, and it never denies one that it could have seen.**
-- Proved: a way for a rift, sung as given, mends it by the fifth verse. Jobs for a chord end on that chord, with just as many mended as it says.
-- Proved: a way never costs a rift for which the prompter says there's no way. Its cost is exactly the other rifts that are then newly called lost.
-- Proved: if any jobs mend the rift in this verse or the next, the prompter gives a way with the fewest verses, and then the fewest jobs. It says "no way" only once it has looked as far as verse 5. It doesn't look for the lowest cost, so another way that's just as short may lose fewer rifts.
-- Proved: if any jobs end on the chord, the prompter gives the ones that mend the most rifts, with as few jobs as will do that.
-- Proved: trying a cue out gives the same evening that the page performs once it's sung.
-- Only tested: when the prompter is offered, the words of its answers, when they go, the marks on the chords, "Chalk it in", and that asking saves nothing.
-- Only measured: that an answer comes within two seconds. Nothing is worked out until it's asked for. The slowest come before verse 4, when each rift in a cost needs a search of its own. A search for slow questions found none that took over 0.65 s in Chromium on the build machine, and a chord took under 0.1 s. `stet profile site/src/views/prompt_box.tests --only slowest` times them again.
-
-**The jobs and ties move people as "How to play" says.**
-- Proved: the solo lifts three steps, the fruitcake sinks three, and each tugs its holder's friends one step. Those add up, and stop at the ceiling and the floor, so no friendship can cancel a job. The ties are just the old friendships and the pairs who have made it up.
-- Proved: whoever is let go drifts three places or to the wall, rightward in the first, third and fifth verses and leftward in the others. The rest keep their order and shuffle a place at most. No two singers ever share a column.
-- Proved: each verse of an evening moves the choir by the cue that was given for it.
-- Only tested: that the slate draws just those ties, and draws taut just the ones that tug in its verse.
-
-**Where everyone hangs makes the final chord.**
-- Proved: no other chord has more singers on it than the one that's named. A draw goes to the chord with more singers on its root, and then to the earlier in the scale.
-- Only tested: working out which singers are on each chord, from their heights and its notes. The proof above takes that as given, and so do the prompter's. Who comes down together at the party is only tested too.
-
-**No two landings of a party are in the same place.**
-- Proved: however the choir hangs, each group that comes down together has one landing, and no two landings have the same words for their place.
-- Only tested: that a place suits the height, and that the first landing at a height has the usual one. A search that isn't part of the project found that no height can have more landings than it has places. If one did, the rest would take the nearest that are free.
-- Only tested, and only by a list of words: that no line has anyone leave the hall that night, or moves something that a near miss uses, such as Otto's hat.
-
-**No rift gets both an epilogue and a near miss, and a near miss mends nothing.**
-- Proved: no mended rift is a near miss, and nor is a proposal. Any other rift is one exactly when its pair share a landing and the news has reached those who act on it. They come once each, in the programme's order. Working out the landings is only tested.
-- Near misses are read from the evening when the party is drawn, and nothing keeps them. That the tally, the ties, the chord and the scrapbook stay as they were is tested.
-- Only tested: the heading, the lines and the faces that the page shows for them.
-
-The story so far, the hearts, the badges, the news that crosses the slate, the rest of the party, what's scrolled into sight, the scrapbook, the keyboard and saving are only tested too. test/high_contrast.py measures what Chromium paints in its own two high-contrast themes. Tests check the notes of the music and that it plays without an error, but not how it sounds.
-
-## Where things are
-
 | In site/src | What it has |
 |-|-|
-| rules/ | The game, the prompter and their claims, with no vars or views. Start at evening.stet |
-| story/ | The carol, the scenes and the party |
-| chalk/ | The drawings, and the squeaky alphabet |
+| rules/ | The game, the prompter and nearly all the claims, with no vars or views. Start at evening.stet |
+| story/ | The words, and the proof that the landings' words differ |
+| chalk/ | The drawings, their shared measures and the squeaky alphabet |
 | music/ | The score, and the voice that sings it |
-| views/ | The slate, the ledge, the programme, the prompt box and the dialogs |
+| views/ | The slate, the jobs, the programme, the dialogs and the scrolling |
 | concert.stet, scrapbook.stet | The state, and what's saved |
+| app.stet | The page, and starting again with its claim |
 
-The page uses Stet's look, icons, dialogs, tabs and shortcuts. It leaves out tooltips, which would cover the very neighbours that you're looking for, so the slate has a caption. It leaves out toasts, since the story should stay to be read, and extra/undo, since an evening is a list of cues and going back just drops the last.
+The page uses Stet's look, icons, dialogs, tabs and shortcuts. It leaves out tooltips, which would cover the very neighbours that you're looking for, so the slate has a caption. It leaves out toasts, since the story should stay to be read, and extra/undo, since an evening is a list of each verse's jobs and going back just drops the last.

@@ -1,4 +1,4 @@
-import test_tabs { css, open_tab }
+import test_tabs { css, open_tab, role }
 import ./helpers { choose, conduct, head_of, open_and_click_through, open_from_save, open_muted }
 import ./rules/cue { Cue }
 import ./rules/pencil
@@ -9,6 +9,29 @@ test "the title is chalked, and can still be read as text" {
   tab = open_muted()
   expect tab.texts(css("h1")) == ["Basses in the Rafters"]
   expect tab.count(css("h1 path")) == 18
+}
+
+test "the evening in README.md plays as it's shown" {
+  tab = open_muted()
+  for label in ["Let go", "Barnaby", "Solo", "Kofi"] { tab.click(role(:button, label)) }
+  expect tab.is_visible("♥ They'll make it up if you sing now.")
+  for label in ["Sing verse 1", "On to verse 2", "Let go", "Gus", "Sing verse 2"] {
+    tab.click(role(:button, label))
+  }
+
+  for verse in 3..=5 {
+    tab.click("On to verse {verse}")
+    tab.click("Sing verse {verse}")
+  }
+
+  expect tab.texts(css("[data-verse='1'] h3")) == ["The Unfinished Duet"]
+  expect tab.texts(css("[data-verse='3'] h3")) == ["A Remark About Punch"]
+  tab.click("Hold the last chord")
+  expect tab.texts(css(".tally, .afterparty h2, .harmony")) == [
+    "Verse 5 of 5 · 2 mended",
+    "The Power Cut",
+    "7 of the 12 are on D minor, with other suggestions from Barnaby, Iris, Maud, Pip and Dot.",
+  ]
 }
 
 test "going back unsings a verse, and leaves its cue to be changed" {
